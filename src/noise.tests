@@ -1,0 +1,45 @@
+import ./plain
+
+// From -2 to 2, which is twice as far out as a map goes.
+fn coordinate(n: i16) -> F32 { F32(n) / 16_384.0 }
+
+test "a row of points gets exactly the plain version's noise" (
+  seed: u64,
+  count: OctaveCount,
+  points: List<(i16, i16)>,
+) {
+  layers = octaves(seed, count, 2.0, 0.55)
+  xs = points.map(point => coordinate(point.0))
+  ys = points.map(point => coordinate(point.1))
+  (hills, crests) = (rolling(layers, xs, ys), ridged(layers, xs, ys))
+  for i in 0..points.size {
+    expect hills[i].bits() == plain.rolling(layers, xs[i], ys[i]).bits()
+    expect crests[i].bits() == plain.ridged(layers, xs[i], ys[i]).bits()
+  }
+}
+
+test "more octaves leave the first ones as they were" (seed: u64, count: OctaveCount) {
+  expect octaves(seed, count, 2.0, 0.5)[..] == octaves(seed, 20, 2.0, 0.5)[..count]
+}
+
+fn upright(key: u32) -> Octave {
+  Octave { key, cosine: 1.0, sine: 0.0, shift_x: 0.0, shift_y: 0.0, weight: 1.0 }
+}
+
+test "gradient noise is 0 at each corner of its lattice" (key: u32, column: i16, row: i16) {
+  expect sample(upright(key), F32(column), F32(row)) == 0.0
+}
+
+test "noise has no seams between its cells" (key: u32, line: i8, along: i16) {
+  (before, after, at) = (F32(line) - 0.001, F32(line) + 0.001, coordinate(along))
+  expect sample(upright(key), before, at).is_near(sample(upright(key), after, at), 0.01)
+  expect sample(upright(key), at, before).is_near(sample(upright(key), at, after), 0.01)
+}
+
+test "noise goes as far below 0 as above, and stays within 1" (key: u32) {
+  values = List.filled_by(1600, i => sample(upright(key), F32(i % 40) - 19.5, F32(i / 40) - 19.5))
+
+  expect values.all(value => value.abs() <= 1.0)
+  expect 240 < values.count(value => value > 0.1) < 720
+  expect 240 < values.count(value => value < -0.1) < 720
+}

@@ -1,0 +1,55 @@
+// The plain point-by-point version of the heights, which the tests hold the vector code to. The
+// command doesn't use it. It shares only data with that code, and has to stay that way: a slip in a
+// shared function would be in both.
+import ./noise { Octave }
+
+// The gradient at a lattice corner. Each part is from -2^31 to 2^31.
+fn gradient(key: u32, column: Int, row: Int) -> (F32, F32) {
+  var hash = u32.wrap(column * 0x9e37_79b1) ^ u32.wrap(row * 0x85eb_ca77 + key)
+  hash = hash *% 0x7feb_352d
+  hash ^= hash >> 15
+  hash = hash *% 0x846c_a68b
+  (F32(i32.wrap(hash)), F32(i16.wrap(hash)) * 65_536.0)
+}
+
+fn mix(from: F32, to: F32, share: F32) -> F32 { from + (to - from) * share }
+
+fn quintic(t: F32) -> F32 { t * t * t * (t * (t * 6.0 - 15.0) + 10.0) }
+
+pub fn gradient_noise(octave: Octave, x: F32, y: F32) -> F32 {
+  across = x * octave.cosine - y * octave.sine + octave.shift_x
+  down = x * octave.sine + y * octave.cosine + octave.shift_y
+  column = across.floor().to_int() else panic("a point is on the lattice")
+  row = down.floor().to_int() else panic("a point is on the lattice")
+  (dx, dy) = (across - F32(column), down - F32(row))
+
+  var corners = [[F32(0); 2]; 2]
+  for j in 0..2 {
+    for i in 0..2 {
+      (along_x, along_y) = gradient(octave.key, column + i, row + j)
+      corners[j][i] = along_x * (dx - F32(i)) + along_y * (dy - F32(j))
+    }
+  }
+
+  upper = mix(corners[0][0], corners[0][1], quintic(dx))
+  lower = mix(corners[1][0], corners[1][1], quintic(dx))
+  mix(upper, lower, quintic(dy)) / 2_147_483_648.0
+}
+
+pub fn rolling(layers: [Octave], x: F32, y: F32) -> F32 {
+  var sum = F32(0)
+  for octave in layers { sum += octave.weight * gradient_noise(octave, x, y) }
+  sum
+}
+
+pub fn ridged(layers: [Octave], x: F32, y: F32) -> F32 {
+  var sum = F32(0), carried = F32(1)
+  for octave in layers {
+    crest = max(1.0 - 2.0 * gradient_noise(octave, x, y).abs(), 0.0)
+    ridge = crest * crest * carried
+    sum += octave.weight * ridge
+    carried = min(0.2 + 1.4 * ridge, 1.0)
+  }
+
+  sum
+}
