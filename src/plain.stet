@@ -2,6 +2,7 @@
 // command doesn't use it. It shares only data with that code, and has to stay that way: a slip in a
 // shared function would be in both.
 import ./noise { Octave }
+import ./terrain { Island }
 
 // The gradient at a lattice corner. Each part is from -2^31 to 2^31.
 fn gradient(key: u32, column: Int, row: Int) -> (F32, F32) {
@@ -52,4 +53,27 @@ pub fn ridged(layers: [Octave], x: F32, y: F32) -> F32 {
   }
 
   sum
+}
+
+fn cubic(t: F32) -> F32 {
+  if t <= 0.0 { 0.0 } else if t >= 1.0 { 1.0 } else { t * t * (3.0 - 2.0 * t) }
+}
+
+// The height of one pixel of a map that's `size` pixels square.
+pub fn height(island: Island, size: Int, column: Int, row: Int) -> F32 {
+  last = size - 1
+  (x, y) = (F32(2 * column - last) / F32(last), F32(2 * row - last) / F32(last))
+  if max(x.abs(), y.abs()) >= 0.97 { return -1.0 }
+
+  bent_x = x + island.drift * rolling(island.drift_x, x, y)
+  bent_y = y + island.drift * rolling(island.drift_y, x, y)
+  dome = 0.6 - 1.4 * (bent_x * bent_x + bent_y * bent_y)
+  inland = dome + island.roughness * rolling(island.land, bent_x, bent_y)
+
+  var ground = inland
+  if inland < -1.0 { ground = -1.0 }
+  if inland > 0.0 { ground = 0.25 * inland }
+
+  kept = cubic((0.97 - x.abs()) / 0.3) * cubic((0.97 - y.abs()) / 0.3)
+  ground - (ground + 1.0) * (1.0 - kept)
 }
