@@ -67,13 +67,14 @@ pub fn height(island: Island, size: Int, column: Int, row: Int) -> F32 {
 
   bent_x = x + island.drift * rolling(island.drift_x, x, y)
   bent_y = y + island.drift * rolling(island.drift_y, x, y)
-  dome = 0.6 - 1.4 * (bent_x * bent_x + bent_y * bent_y)
-  inland = dome + island.roughness * rolling(island.land, bent_x, bent_y)
+  squared = x * x + y * y
+  dome = 0.5 - 0.95 * (bent_x * bent_x + bent_y * bent_y) - 2.0 * (squared * squared * squared)
+  inland = dome + island.roughness * rolling(island.land, x, y)
 
   var ground = inland
   if inland < -1.0 { ground = -1.0 }
   if inland > 0.0 { ground = 0.25 * inland }
 
-  kept = cubic((0.97 - x.abs()) / 0.3) * cubic((0.97 - y.abs()) / 0.3)
+  kept = cubic((0.97 - x.abs()) / 0.14) * cubic((0.97 - y.abs()) / 0.14)
   ground - (ground + 1.0) * (1.0 - kept)
 }

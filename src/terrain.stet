@@ -14,7 +14,7 @@ pub const sea_floor: F32 = -1.0
 
 // The terrain sinks to the sea floor over `fade_width`, and stays there from `rim` to the edge.
 const rim: F32 = 0.97
-const fade_width: F32 = 0.3
+const fade_width: F32 = 0.14
 
 // All that the heights depend on.
 pub data Island {
@@ -31,8 +31,8 @@ pub fn Island.new(seed: Str, octaves: OctaveCount) -> Island {
     land: noise.octaves(splitmix.next(edit state), octaves, 1.8, 0.52),
     drift_x: noise.octaves(splitmix.next(edit state), min(octaves, 3), 1.1, 0.5),
     drift_y: noise.octaves(splitmix.next(edit state), min(octaves, 3), 1.1, 0.5),
-    drift: 0.3,
-    roughness: 0.75,
+    drift: 0.5,
+    roughness: 0.6,
   }
 }
 
@@ -49,23 +49,20 @@ inline fn smooth_step(t: F32) -> F32 {
   share * share * (3.0 - 2.0 * share)
 }
 
-// A dome in the middle of the map, broken up by noise. It's above 0 on land, and grows inland.
-inline fn Island.inland(self, x: F32, y: F32, relief: F32) -> F32 {
-  0.6 - 1.4 * (x * x + y * y) + @roughness * relief
+// A lopsided dome that's above 0 in the middle of the map. Its far slope is steep, and doesn't
+// drift, so that the land nearly always ends before the fade would give it a straight shore.
+inline fn dome(x: F32, y: F32, bent_x: F32, bent_y: F32) -> F32 {
+  reach = x * x + y * y
+  0.5 - 0.95 * (bent_x * bent_x + bent_y * bent_y) - 2.0 * (reach * reach * reach)
 }
 
 // The land rises more gently than the sea bed falls.
-inline fn ground(inland: F32) -> F32 {
-  if inland > 0.0 { 0.25 * inland } else { max(inland, sea_floor) }
-}
+inline fn ground(inland: F32) -> F32 { max(min(inland, 0.25 * inland), sea_floor) }
 
 inline fn lower_toward_edges(height: F32, x: F32, y: F32) -> F32 {
   kept = smooth_step((rim - x.abs()) / fade_width) * smooth_step((rim - y.abs()) / fade_width)
-  if x.abs() >= rim or y.abs() >= rim {
-    sea_floor
-  } else {
-    height - (height - sea_floor) * (1.0 - kept)
-  }
+  lowered = height - (height - sea_floor) * (1.0 - kept)
+  if (x.abs() >= rim) | (y.abs() >= rim) { sea_floor } else { lowered }
 }
 
 simd fn Island.heights_along(self, xs: [F32], y: F32) -> List<F32> {
@@ -75,16 +72,13 @@ simd fn Island.heights_along(self, xs: [F32], y: F32) -> List<F32> {
   }
 
   ys = List.filled(xs.size, y)
-  var bent_xs = noise.rolling(@drift_x, xs, ys), bent_ys = noise.rolling(@drift_y, xs, ys)
-  for i in 0..xs.size {
-    bent_xs[i] = xs[i] + @drift * bent_xs[i]
-    bent_ys[i] = y + @drift * bent_ys[i]
-  }
+  (drift_xs, drift_ys) = (noise.rolling(@drift_x, xs, ys), noise.rolling(@drift_y, xs, ys))
+  relief = noise.rolling(@land, xs, ys)
 
-  relief = noise.rolling(@land, bent_xs, bent_ys)
   var heights = List.filled(xs.size, F32(0))
   for i in 0..xs.size {
-    inland = @inland(bent_xs[i], bent_ys[i], relief[i])
+    (bent_x, bent_y) = (xs[i] + @drift * drift_xs[i], y + @drift * drift_ys[i])
+    inland = dome(xs[i], y, bent_x, bent_y) + @roughness * relief[i]
     heights[i] = lower_toward_edges(ground(inland), xs[i], y)
   }
 
