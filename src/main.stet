@@ -5,22 +5,29 @@ import ./noise { OctaveCount }
 import ./picture { Picture }
 import ./png
 import ./terrain { Island, MapSize }
+import ./wishes { Coast, Wishes }
 
 // Draws an island map for a tabletop game, as a PNG.
 data Options {
   seed: Text,                // any word, phrase or number
   out: cli.FileOrDash,       // where to write the map
+  coast: Coast = :natural,   // how broken the shore is
   size: MapSize = 2000,      // the map's width and height
   octaves: OctaveCount = 8,  // how many layers of ever finer detail
 }
 
 Options is cli.Cli {
-  seed as "SEED", out as "-o --out FILE", size as "--size PIXELS", octaves as "--octaves N"
+  seed as "SEED",
+  out as "-o --out FILE",
+  coast as "--coast",
+  size as "--size PIXELS",
+  octaves as "--octaves N"
 }
 
 fn main() -> u8 {
   options = cli.read<Options>("island") catch e { return cli.report(e) }
-  map = Picture { island: Island(options.seed, options.octaves), size: options.size }
+  wished = Wishes { coast: options.coast }
+  map = Picture { island: Island(options.seed, options.octaves, wished), size: options.size }
   io.save_or_print(options.out.path(), add => {
     png.write(map.size, (top, bottom) => map.paint(top, bottom), add)
   }) catch e {

@@ -16,8 +16,8 @@ fn draw(arguments: Str) -> List<u8> {
 
 test "the file has the seed's island, at the size that was asked for" with scenarios {
   with_tool(() => {
-    expect draw("skull --size 35 --octaves 3")
-      == Picture { island: Island("skull", 3), size: 35 }.paint(0, 35)
+    expect draw("skull --size 35 --octaves 3 --coast ragged")
+      == Picture { island: Island("skull", 3, Wishes { coast: :ragged }), size: 35 }.paint(0, 35)
     expect draw("skull --size 2").size == 2 * 2 * 3
   })
 }
@@ -35,6 +35,7 @@ table Mistake | arguments: Str {
   one_pixel   | "skull -o old.png --size 1"
   too_large   | "skull -o old.png --size 16777217"
   no_octaves  | "skull -o old.png --octaves 0"
+  odd_coast   | "skull -o old.png --coast wiggly"
   too_fine    | "skull -o old.png --octaves 21"
 }
 

@@ -65,10 +65,10 @@ pub fn height(island: Island, size: Int, column: Int, row: Int) -> F32 {
   (x, y) = (F32(2 * column - last) / F32(last), F32(2 * row - last) / F32(last))
   if max(x.abs(), y.abs()) >= 0.97 { return -1.0 }
 
-  bent_x = x + island.drift * rolling(island.drift_x, x, y)
-  bent_y = y + island.drift * rolling(island.drift_y, x, y)
+  bent_x = x + 0.8 * rolling(island.drift_x, x, y)
+  bent_y = y + 0.8 * rolling(island.drift_y, x, y)
   squared = x * x + y * y
-  dome = 0.5 - 0.95 * (bent_x * bent_x + bent_y * bent_y) - 2.0 * (squared * squared * squared)
+  dome = 0.48 - 0.9 * (bent_x * bent_x + bent_y * bent_y) - 1.6 * (squared * squared * squared)
   inland = dome + island.roughness * rolling(island.land, x, y)
 
   var ground = inland

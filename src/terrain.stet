@@ -5,6 +5,7 @@
 import fnv
 import splitmix
 import ./noise { Octave, OctaveCount }
+import ./wishes { Wishes }
 
 // A map's side in pixels. Past this, an F32 can't tell a pixel's position from its neighbor's.
 pub type MapSize = Int where 2 <= it <= 1 << 24
@@ -16,23 +17,24 @@ pub const sea_floor: F32 = -1.0
 const rim: F32 = 0.97
 const fade_width: F32 = 0.14
 
+const drift_distance: F32 = 0.8
+
 // All that the heights depend on.
 pub data Island {
   land: List<Octave>,
   drift_x: List<Octave>,  // These two push each point aside, which bends capes and bays.
   drift_y: List<Octave>,
-  drift: F32,
   roughness: F32,
 }
 
-pub fn Island.new(seed: Str, octaves: OctaveCount) -> Island {
+pub fn Island.new(seed: Str, octaves: OctaveCount, wished: Wishes = Wishes {}) -> Island {
+  coast = wished.coast
   var state = fnv.hash_64(seed)
   Island {
-    land: noise.octaves(splitmix.next(edit state), octaves, 1.8, 0.52),
-    drift_x: noise.octaves(splitmix.next(edit state), min(octaves, 3), 1.1, 0.5),
-    drift_y: noise.octaves(splitmix.next(edit state), min(octaves, 3), 1.1, 0.5),
-    drift: 0.5,
-    roughness: 0.6,
+    land: noise.octaves(splitmix.next(edit state), octaves, coast.frequency, coast.gain),
+    drift_x: noise.octaves(splitmix.next(edit state), min(octaves, 3), 1.5, 0.42),
+    drift_y: noise.octaves(splitmix.next(edit state), min(octaves, 3), 1.5, 0.42),
+    roughness: coast.roughness,
   }
 }
 
@@ -53,7 +55,7 @@ inline fn smooth_step(t: F32) -> F32 {
 // drift, so that the land nearly always ends before the fade would give it a straight shore.
 inline fn dome(x: F32, y: F32, bent_x: F32, bent_y: F32) -> F32 {
   reach = x * x + y * y
-  0.5 - 0.95 * (bent_x * bent_x + bent_y * bent_y) - 2.0 * (reach * reach * reach)
+  0.48 - 0.9 * (bent_x * bent_x + bent_y * bent_y) - 1.6 * (reach * reach * reach)
 }
 
 // The land rises more gently than the sea bed falls.
@@ -77,7 +79,7 @@ simd fn Island.heights_along(self, xs: [F32], y: F32) -> List<F32> {
 
   var heights = List.filled(xs.size, F32(0))
   for i in 0..xs.size {
-    (bent_x, bent_y) = (xs[i] + @drift * drift_xs[i], y + @drift * drift_ys[i])
+    (bent_x, bent_y) = (xs[i] + drift_distance * drift_xs[i], y + drift_distance * drift_ys[i])
     inland = dome(xs[i], y, bent_x, bent_y) + @roughness * relief[i]
     heights[i] = lower_toward_edges(ground(inland), xs[i], y)
   }
