@@ -22,6 +22,14 @@ pub inline fn Color.toward(self, other: Color, share: F32) -> Color {
   }
 }
 
+pub inline fn Color.lit(self, light: F32) -> Color {
+  Color {
+    red: channel(F32(@red) * light),
+    green: channel(F32(@green) * light),
+    blue: channel(F32(@blue) * light),
+  }
+}
+
 const ramp_steps = 1024
 
 data Stop { at: F32, color: Color }
@@ -40,10 +48,10 @@ pub const open_sea = Color { red: 0x1b, green: 0x45, blue: 0x6e }
 
 const by_depth: List<Color> = ramp([
   Stop { at: 0.0, color: rgb(0xb4e6dc) },   // surf
-  Stop { at: 0.03, color: rgb(0x7fd0ce) },  // shallows
-  Stop { at: 0.13, color: rgb(0x4aabc0) },
-  Stop { at: 0.24, color: rgb(0x2f7fa6) },  // the edge of the shelf
-  Stop { at: 0.5, color: rgb(0x225c88) },
+  Stop { at: 0.04, color: rgb(0x7fd0ce) },  // shallows
+  Stop { at: 0.18, color: rgb(0x4aabc0) },
+  Stop { at: 0.3, color: rgb(0x2f7fa6) },  // the edge of the shelf
+  Stop { at: 0.55, color: rgb(0x225c88) },
   Stop { at: 1.0, color: open_sea },
 ])
 
