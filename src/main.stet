@@ -5,12 +5,14 @@ import ./noise { OctaveCount }
 import ./picture { Picture }
 import ./png
 import ./terrain { Island, MapSize }
-import ./wishes { Coast, Wishes }
+import ./wishes { Coast, Peaks, Region, Wishes }
 
 // Draws an island map for a tabletop game, as a PNG.
 data Options {
   seed: Text,                // any word, phrase or number
   out: cli.FileOrDash,       // where to write the map
+  mountains: Region?,        // where the mountains are, if the seed isn't to choose
+  peaks: Peaks = :high,      // how high they are
   coast: Coast = :natural,   // how broken the shore is
   size: MapSize = 2000,      // the map's width and height
   octaves: OctaveCount = 8,  // how many layers of ever finer detail
@@ -19,6 +21,8 @@ data Options {
 Options is cli.Cli {
   seed as "SEED",
   out as "-o --out FILE",
+  mountains as "--mountains",
+  peaks as "--peaks",
   coast as "--coast",
   size as "--size PIXELS",
   octaves as "--octaves N"
@@ -26,7 +30,7 @@ Options is cli.Cli {
 
 fn main() -> u8 {
   options = cli.read<Options>("island") catch e { return cli.report(e) }
-  wished = Wishes { coast: options.coast }
+  wished = Wishes { coast: options.coast, mountains: options.mountains, peaks: options.peaks }
   map = Picture { island: Island(options.seed, options.octaves, wished), size: options.size }
   io.save_or_print(options.out.path(), add => {
     png.write(map.size, (top, bottom) => map.paint(top, bottom), add)

@@ -16,8 +16,9 @@ fn draw(arguments: Str) -> List<u8> {
 
 test "the file has the seed's island, at the size that was asked for" with scenarios {
   with_tool(() => {
-    expect draw("skull --size 35 --octaves 3 --coast ragged")
-      == Picture { island: Island("skull", 3, Wishes { coast: :ragged }), size: 35 }.paint(0, 35)
+    wished = Wishes { coast: :ragged, mountains: :west, peaks: :hills }
+    expect draw("skull --size 35 --octaves 3 --coast ragged --mountains west --peaks hills")
+      == Picture { island: Island("skull", 3, wished), size: 35 }.paint(0, 35)
     expect draw("skull --size 2").size == 2 * 2 * 3
   })
 }

@@ -1,5 +1,5 @@
 import ./plain
-import ./wishes { Coast }
+import ./wishes { Coast, Peaks }
 
 type SmallSize = Int where 2 <= it <= 40
 
@@ -65,4 +65,36 @@ fn shore_length(seed: Str, coast: Coast) -> Int {
 test "each kind of coast is longer than the one before, over a few islands" {
   lengths = Coast.all.map(coast => ["a", "b", "c", "d"].sum(seed => shore_length(seed, coast)))
   for i in 1..lengths.size { expect 10 * lengths[i] > 11 * lengths[i - 1] }
+}
+
+// Returns how far east and south of the middle the highest 2% of the map lies, in hundredths of
+// its width.
+fn high_ground(island: Island) -> (Int, Int) {
+  heights = island.all_heights(51).flat_map(row => row)
+  highest = List.filled_by(heights.size, i => i).sorted_by(i => -heights[i])
+  (2 * highest[..50].sum(i => i % 51 - 25) / 50, 2 * highest[..50].sum(i => i / 51 - 25) / 50)
+}
+
+test "the high ground is where the mountains were wished" (
+  seed: Text,
+  coast: Coast,
+  mountains: Region,
+  peaks: Peaks,
+) {
+  if peaks is :flat { return }
+  (east, south) = high_ground(Island(seed, 4, Wishes { coast, mountains, peaks }))
+  if mountains.name.starts_with("north") { expect south < 0 }
+  if mountains.name.starts_with("south") { expect south > 0 }
+  if mountains.name.ends_with("east") { expect east > 0 }
+  if mountains.name.ends_with("west") { expect east < 0 }
+  if mountains is :center { expect max(east.abs(), south.abs()) <= 12 }
+}
+
+fn summit(seed: Str, wished: Wishes) -> F32 {
+  Island(seed, 4, wished).all_heights(24).flat_map(row => row).max() else panic("it has pixels")
+}
+
+test "each kind of peak is higher than the one before" (seed: Text, wished: Wishes) {
+  summits = Peaks.all.map(peaks => summit(seed, Wishes { ..wished, peaks }))
+  for i in 1..summits.size { expect summits[i] > summits[i - 1] }
 }
