@@ -23,6 +23,16 @@ test "the file has the seed's island, at the size that was asked for" with scena
   })
 }
 
+test "a grid has the shape and the cells that were asked for" with scenarios {
+  with_tool(() => {
+    bare = Picture { island: Island("skull", 8), size: 30 }
+    expect draw("skull --size 30 --grid hex --cells 4")
+      == Picture { ..bare, grid: Grid { shape: :hex, cells: 4 } }.paint(0, 30)
+    expect draw("skull --size 30 --grid square")
+      == Picture { ..bare, grid: Grid { shape: :square, cells: 25 } }.paint(0, 30)
+  })
+}
+
 test "a seed brings back its own island" with scenarios {
   with_tool(() => {
     expect draw("skull --size 16") == draw("skull --size 16")
@@ -37,6 +47,8 @@ table Mistake | arguments: Str {
   too_large   | "skull -o old.png --size 16777217"
   no_octaves  | "skull -o old.png --octaves 0"
   odd_coast   | "skull -o old.png --coast wiggly"
+  no_grid     | "skull -o old.png --cells 10"
+  no_cells    | "skull -o old.png --grid hex --cells 0"
   too_fine    | "skull -o old.png --octaves 21"
 }
 

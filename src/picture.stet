@@ -1,8 +1,9 @@
 // Paints an island's map.
+import ./grid { Grid }
 import ./palette { Color }
 import ./terrain { Island, MapSize, sea_floor }
 
-pub data Picture { island: Island, size: MapSize }
+pub data Picture { island: Island, size: MapSize, grid: Grid? = none }
 
 // How much the ground rises from one pixel to the next, going east and going south.
 data Slope { east: F32, south: F32 }
@@ -11,6 +12,9 @@ data Slope { east: F32, south: F32 }
 const relief: F32 = 0.11
 
 const shore_ink = Color { red: 0x4a, green: 0x55, blue: 0x4a }
+
+const land_grid_ink = Color { red: 0x28, green: 0x22, blue: 0x18 }
+const water_grid_ink = Color { red: 0xc8, green: 0xe6, blue: 0xf5 }
 
 // How brightly a sun in the northwest, 45 degrees up, lights a slope. Level ground gets 1.
 inline fn hill_light(slope: Slope, size: MapSize) -> F32 {
@@ -55,6 +59,24 @@ fn paint_row(above: [F32], heights: [F32], below: [F32], size: MapSize) -> List<
   })
 }
 
+// The lines are dark on land and pale on water, and the map shows through them.
+fn draw_grid(lines: Grid, row: Int, heights: [F32], edit colors: [Color]) {
+  require heights.size == colors.size
+
+  for column, height in heights {
+    cover = lines.cover(heights.size, column, row)
+    if cover > 0.0 {
+      (ink, strength) = if height > 0.0 {
+        (land_grid_ink, F32(0.6))
+      } else {
+        (water_grid_ink, F32(0.3))
+      }
+
+      colors[column] = colors[column].toward(ink, strength * cover)
+    }
+  }
+}
+
 // Returns the red, green and blue of each pixel in the rows top..bottom.
 pub fn Picture.paint(self, top: Int, bottom: Int) -> List<u8> {
   require 0 <= top < bottom <= @size
@@ -64,10 +86,9 @@ pub fn Picture.paint(self, top: Int, bottom: Int) -> List<u8> {
   var heights = @island.row_heights(@size, top), pixels = List<u8>()
   for row in top..bottom {
     below = @island.row_heights(@size, min(row + 1, @size - 1))
-    for color in paint_row(above, heights, below, @size) {
-      pixels.extend([color.red, color.green, color.blue])
-    }
-
+    var colors = paint_row(above, heights, below, @size)
+    if @grid is some(lines) { draw_grid(lines, row, heights, edit colors) }
+    for color in colors { pixels.extend([color.red, color.green, color.blue]) }
     above = replace(edit heights, below)
   }
 

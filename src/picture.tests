@@ -32,8 +32,8 @@ test "water looks like water, and land doesn't, on any slope" (
   if height > 0.0 { expect color.blue <= color.red } else { expect color.blue - 20 > color.red }
 }
 
-test "bands join with no seam" (seed: Text, wished: Wishes, size: SmallSize, at: u8) {
-  map = Picture { island: Island(seed, 4, wished), size }
+test "bands join with no seam" (seed: Text, wished: Wishes, size: SmallSize, lines: Grid?, at: u8) {
+  map = Picture { island: Island(seed, 4, wished), size, grid: lines }
   cut = 1 + Int(at) % (size - 1)
   expect map.paint(0, cut) + map.paint(cut, size) == map.paint(0, size)
 }
@@ -44,5 +44,16 @@ test "the picture's border is the color of open sea" (seed: Text, wished: Wishes
     for pixel in [i, i * size, i * size + size - 1, (size - 1) * size + i] {
       expect pixels[3 * pixel..3 * pixel + 3] == [0x1b, 0x45, 0x6e]
     }
+  }
+}
+
+test "a grid changes only its lines, and leaves water and land apart" (seed: Text) {
+  bare = Picture { island: Island(seed, 4), size: 30 }
+  before = bare.paint(0, 30)
+  after = Picture { ..bare, grid: Grid { shape: :square, cells: 3 } }.paint(0, 30)
+  for i in 0..900 {
+    is_line = i % 10 is 0 | 9 or i / 30 % 10 is 0 | 9
+    expect (before[3 * i..3 * i + 3] != after[3 * i..3 * i + 3]) == is_line
+    expect (before[3 * i + 2] > before[3 * i]) == (after[3 * i + 2] > after[3 * i])
   }
 }
