@@ -1,6 +1,6 @@
-// The plain point-by-point version of the heights, which the tests hold the vector code to. The
-// command doesn't use it. It shares only data with that code, and has to stay that way: a slip in a
-// shared function would be in both.
+// The plain point-by-point version of the heights, which the tests and src/exact hold the vector
+// code to. The command doesn't use it. It shares only data with that code, and has to stay that
+// way: a slip in a shared function would be in both.
 import ./noise { Octave }
 import ./terrain { Island }
 

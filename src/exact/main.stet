@@ -1,0 +1,40 @@
+// Compares every height of full-sized maps with the plain version's, bit for bit. The tests in src/
+// run vector code a lane at a time, and this runs the real instructions.
+import parallel
+import /src/noise { OctaveCount }
+import /src/plain
+import /src/terrain { Island, MapSize }
+import /src/wishes { Wishes }
+
+fn is_exact(seed: Str, octaves: OctaveCount, wished: Wishes, size: MapSize) -> Bool {
+  island = Island(seed, octaves, wished)
+  start = Clock.monotonic()
+  fast = parallel.filled_by(size, row => island.row_heights(size, row))
+  middle = Clock.monotonic()
+  slow = parallel.filled_by(size, row => {
+    List.filled_by(size, column => plain.height(island, size, column, row))
+  })
+
+  end = Clock.monotonic()
+  var wrong = 0
+  for row in 0..size {
+    for column in 0..size {
+      wrong += Int(fast[row][column].bits() != slow[row][column].bits())
+    }
+  }
+
+  Console.print("{seed}: {wrong} heights differ; vector {middle - start}, plain {end - middle}")
+  wrong == 0
+}
+
+fn main() -> u8 {
+  // Odd sizes leave some points over after the last whole vector.
+  results = [
+    is_exact("Skull Rock", 8, Wishes { coast: :ragged, mountains: :north }, 2000),
+    is_exact("fine", 20, Wishes { coast: :shattered, peaks: :towering }, 511),
+    is_exact("coarse", 1, Wishes { coast: :smooth, mountains: :center, peaks: :hills }, 333),
+    is_exact("tiny", 8, Wishes { mountains: :southwest, peaks: :flat }, 15),
+  ]
+
+  if results.has(false) { 1 } else { 0 }
+}
