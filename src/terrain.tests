@@ -1,3 +1,4 @@
+import crc
 import ./plain
 import ./wishes { Coast, Peaks }
 
@@ -97,4 +98,18 @@ fn summit(seed: Str, wished: Wishes) -> F32 {
 test "each kind of peak is higher than the one before" (seed: Text, wished: Wishes) {
   summits = Peaks.all.map(peaks => summit(seed, Wishes { ..wished, peaks }))
   for i in 1..summits.size { expect summits[i] > summits[i - 1] }
+}
+
+// If this fails, a seed that someone wrote down no longer brings back their island.
+test "each seed and wish still gives the island that it first did" {
+  var checksum: u32 = 0
+  for i in 0..10 {
+    mountains = Region.all.get(i)  // The last leaves it to the seed.
+    wished = Wishes { coast: Coast.all[i % 4], mountains, peaks: Peaks.all[i / 2 % 4] }
+    for height in Island("isle {i}", 8, wished).all_heights(16).flat_map(row => row) {
+      checksum = crc.crc32(checksum, height.bits().le_bytes())
+    }
+  }
+
+  expect checksum == 3_057_165_860
 }
