@@ -11,3 +11,13 @@
 5. Water looks like water, and land like land, however it's shaded.
 6. The map opens in any picture viewer, and a run that fails doesn't spoil the file that I had.
 7. A map 2,000 pixels square with eight octaves is ready in seconds.
+
+## Other rules
+- A seed is taken exactly as it's typed, so `Skull` and `skull`, or `7` and `07`, are different islands.
+- `--octaves` counts as a wish. More of them add detail, and leave the island's broad shape.
+- The land swells under the mountains, so `--mountains` moves the coast a little, even with `--peaks flat`.
+- Any ground at or below sea level is water, so an island can have lakes. A map of only a few pixels may show no land.
+- The sun is in the northwest, and only land is shaded.
+- A grid covers the sea too, and starts at the northwest corner. Hexes stand on a point. `--cells` without `--grid` is refused.
+- A file that's already there is replaced.
+- The limits on `--size` and `--octaves` are where 32-bit floats run out of precision.
