@@ -1,8 +1,10 @@
-// Layered gradient noise, for a whole row of points at a time.
+// Layered gradient noise, for a tile of points at a time.
 //
-// Each pass of a loop here is one lane of a vector: it hashes the four lattice corners around its
-// point, and blends them. The octaves are the outer loop, so each point still adds its own in
-// order, and gets exactly the sum that plain.stet does.
+// Each row of a tile is one vector, and each `for k in 0..lanes` is a run of vector instructions.
+// The octaves are the outer loop, so each point still adds its own in order, and gets exactly the
+// sum that plain.stet does. Neighboring points mostly have the same lattice corners around them, so
+// the corners of all but the finest octaves are hashed once for the whole tile.
+import arrays
 import splitmix
 import cpu/simd512
 
@@ -38,79 +40,317 @@ pub fn octaves(seed: u64, count: OctaveCount, frequency: F32, gain: F32) -> List
   layers
 }
 
+pub const lanes = 16
+pub type Lanes = [F32; lanes]
+pub const zeros: Lanes = [0.0; lanes]
+
+// Unlike `min` and `max`, these are one instruction each, as they don't look out for NaN or -0.
+pub inline fn smaller(a: F32, b: F32) -> F32 {
+  if a < b { a } else { b }
+}
+
+pub inline fn larger(a: F32, b: F32) -> F32 {
+  if a > b { a } else { b }
+}
+
+pub const tile_rows = 17
+pub type RowCount = Int where 1 <= it <= tile_rows
+
+// A number for each row of a tile, padded to whole vectors.
+pub type ByRow = [F32; 2 * lanes]
+
+// The points (xs[k], ys[row]), for each row below `rows`. Both have to be in rising order.
+pub data Tile { xs: Lanes, ys: ByRow, rows: RowCount }
+
+// A number for each point of a tile.
+pub type Field = [Lanes; tile_rows]
+
+// Octaves with one in each lane, so that a tile can be placed on 16 lattices at once.
+data OctaveLanes {
+  key: [u32; lanes] = [0; lanes],
+  cosine: Lanes = zeros,
+  sine: Lanes = zeros,
+  shift_x: Lanes = zeros,
+  shift_y: Lanes = zeros,
+}
+
+// `groups` has the same octaves again.
+pub type Layers { pub readonly octaves: List<Octave>, groups: List<OctaveLanes> }
+
+pub fn Layers.new(take layers: List<Octave>) -> Layers {
+  var groups = List<OctaveLanes>()
+  for chunk in layers.chunks(lanes) {
+    var group = OctaveLanes {}
+    for k, octave in chunk {
+      (group.key[k], group.cosine[k], group.sine[k]) = (octave.key, octave.cosine, octave.sine)
+      (group.shift_x[k], group.shift_y[k]) = (octave.shift_x, octave.shift_y)
+    }
+
+    groups.push(group)
+  }
+
+  Layers { octaves: layers, groups }
+}
+
 const column_step: u32 = 0x9e37_79b1
 const row_step: u32 = 0x85eb_ca77
 
-// The height at offset (dx, dy) of the slope that a corner's hash gives it, times 2^31.
-inline fn corner_slope(corner: u32, dx: F32, dy: F32) -> F32 {
-  scrambled = corner *% 0x7feb_352d
-  hash = (scrambled ^ (scrambled >> 15)) *% 0x846c_a68b
-  F32(i32.wrap(hash)) * dx + F32(i32.wrap(hash <<% 16)) * dy
+// Gradients are whole numbers, so the noise is 2^31 times too large until it's multiplied by this.
+const unit: F32 = 1.0 / 2_147_483_648.0
+
+// Adding 1.5 * 2^23 to a whole number leaves that number in the low bits of the sum, which is
+// cheaper in a vector than a checked conversion.
+const to_low_bits: F32 = 12_582_912.0
+
+inline fn lattice_line(whole: F32) -> u32 { (whole + to_low_bits).bits() -% 0x4b40_0000 }
+
+// A lattice cell in each lane, as what its left and top sides put into a corner's hash.
+data Cells { left: [u32; lanes], top: [u32; lanes] }
+
+inline fn cells_at(keys: [u32; lanes], columns: Lanes, rows: Lanes) -> Cells {
+  var left = [u32(0); lanes], top = [u32(0); lanes]
+  for k in 0..lanes {
+    left[k] = lattice_line(columns[k]) *% column_step
+    top[k] = lattice_line(rows[k]) *% row_step +% keys[k]
+  }
+
+  Cells { left, top }
+}
+
+// The x and then the y of the gradient at each corner: top left, top right, bottom left and bottom
+// right.
+type Gradients = [Lanes; 8]
+
+inline fn Cells.hash_corners(self) -> Gradients {
+  var gradients = [zeros; 8]
+  for corner in 0..4 {
+    for k in 0..lanes {
+      column = @left[k] +% u32(corner % 2) * column_step
+      row = @top[k] +% u32(corner / 2) * row_step
+      scrambled = (column ^ row) *% 0x7feb_352d
+      hash = (scrambled ^ (scrambled >> 15)) *% 0x846c_a68b
+      gradients[2 * corner][k] = F32(i32.wrap(hash))
+      gradients[2 * corner + 1][k] = F32(i32.wrap(hash <<% 16))
+    }
+  }
+
+  gradients
 }
 
 inline fn ease(t: F32) -> F32 { t * t * t * (t * (t * 6.0 - 15.0) + 10.0) }
 
 inline fn blend(from: F32, to: F32, share: F32) -> F32 { from + (to - from) * share }
 
-// Adding 1.5 * 2^23 to a whole number leaves that number in the low bits of the sum, which is
-// cheaper in a vector than a checked conversion.
-inline fn lattice_line(whole: F32) -> u32 { (whole + 12_582_912.0).bits() -% 0x4b40_0000 }
-
-// One octave's noise at a point, from -1 to 1.
-inline fn sample(octave: Octave, x: F32, y: F32) -> F32 {
-  across = x * octave.cosine - y * octave.sine + octave.shift_x
-  down = x * octave.sine + y * octave.cosine + octave.shift_y
-  (column, row) = (across.floor(), down.floor())
-  (dx, dy) = (across - column, down - row)
-
-  // The four corners share their multiplications, as neighbors are one step apart.
-  left = lattice_line(column) *% column_step
-  top = lattice_line(row) *% row_step +% octave.key
-  (right, bottom) = (left +% column_step, top +% row_step)
-
-  share = ease(dx)
-  upper = blend(corner_slope(left ^ top, dx, dy), corner_slope(right ^ top, dx - 1.0, dy), share)
-  lower = blend(
-    corner_slope(left ^ bottom, dx, dy - 1.0),
-    corner_slope(right ^ bottom, dx - 1.0, dy - 1.0),
-    share,
-  )
-
-  blend(upper, lower, ease(dy)) * (1.0 / 2_147_483_648.0)
+// The noise at offset (dx, dy) in a cell. `part` returns one of the cell's Gradients.
+inline fn blend_corners(dx: F32, dy: F32, part: fn(Int) -> F32) -> F32 {
+  (share, back, up) = (ease(dx), dx - 1.0, dy - 1.0)
+  upper = blend(part(0) * dx + part(1) * dy, part(2) * back + part(3) * dy, share)
+  lower = blend(part(4) * dx + part(5) * up, part(6) * back + part(7) * up, share)
+  blend(upper, lower, ease(dy))
 }
 
-// Returns rolling noise around 0, for each point (xs[i], ys[i]).
-pub simd fn rolling(layers: [Octave], xs: [F32], ys: [F32]) -> List<F32> {
-  require xs.size == ys.size
+// The cells that a tile touches, on each lane's lattice. They start at (column, row), whose
+// gradients are `first`, and go on for at most `more` columns and rows after that.
+data Spans { column: Lanes, row: Lanes, more: Lanes, first: Gradients }
 
-  claim result.size == xs.size
+inline fn scaled_range(from: F32, to: F32, scale: F32) -> (F32, F32) {
+  (smaller(from * scale, to * scale), larger(from * scale, to * scale))
+}
 
-  simd512.enable()
-  var sums = List.filled(xs.size, F32(0))
-  for octave in layers {
-    for i in 0..xs.size { sums[i] += octave.weight * sample(octave, xs[i], ys[i]) }
+// Rounding keeps numbers in order, so no point of a tile lands beyond its corners.
+inline fn OctaveLanes.spans(self, tile: Tile) -> Spans {
+  (west, east) = (tile.xs[0], tile.xs[lanes - 1])
+  (north, south) = (tile.ys[0], tile.ys[tile.rows - 1])
+  var column = zeros, row = zeros, more = zeros
+  for k in 0..lanes {
+    (x_cosine, x_sine) = (scaled_range(west, east, @cosine[k]), scaled_range(west, east, @sine[k]))
+    y_cosine = scaled_range(north, south, @cosine[k])
+    y_sine = scaled_range(north, south, @sine[k])
+    column[k] = (x_cosine.0 - y_sine.1 + @shift_x[k]).floor()
+    row[k] = (x_sine.0 + y_cosine.0 + @shift_y[k]).floor()
+    last_column = (x_cosine.1 - y_sine.0 + @shift_x[k]).floor()
+    last_row = (x_sine.1 + y_cosine.1 + @shift_y[k]).floor()
+    more[k] = larger(last_column - column[k], last_row - row[k])
   }
+
+  Spans { column, row, more, first: cells_at(@key, column, row).hash_corners() }
+}
+
+// A tile on one octave's lattice, as the products that its columns and its rows share.
+data Turned {
+  x_cosines: Lanes = zeros,
+  x_sines: Lanes = zeros,
+  y_cosines: ByRow = [0.0; 2 * lanes],
+  y_sines: ByRow = [0.0; 2 * lanes],
+  shift_x: F32 = 0.0,
+  shift_y: F32 = 0.0,
+}
+
+inline fn Turned.set(edit self, tile: Tile, octave: Octave) {
+  (cosine, sine) = (octave.cosine, octave.sine)
+  for k in 0..lanes {
+    (@x_cosines[k], @x_sines[k]) = (tile.xs[k] * cosine, tile.xs[k] * sine)
+  }
+
+  for k in 0..2 * lanes {
+    (@y_cosines[k], @y_sines[k]) = (tile.ys[k] * cosine, tile.ys[k] * sine)
+  }
+
+  (@shift_x, @shift_y) = (octave.shift_x, octave.shift_y)
+}
+
+inline fn Turned.across(self, row: Int, k: Int) -> F32 { @x_cosines[k] - @y_sines[row] + @shift_x }
+inline fn Turned.down(self, row: Int, k: Int) -> F32 { @x_sines[k] + @y_cosines[row] + @shift_y }
+
+// The cell that each point of a row is in, and its offset there.
+data Places { columns: Lanes, rows: Lanes, dx: Lanes, dy: Lanes }
+
+inline fn Turned.places(self, row: Int) -> Places {
+  var columns = zeros, rows = zeros, dx = zeros, dy = zeros
+  for k in 0..lanes {
+    (across, down) = (@across(row, k), @down(row, k))
+    (columns[k], rows[k]) = (across.floor(), down.floor())
+    (dx[k], dy[k]) = (across - columns[k], down - rows[k])
+  }
+
+  Places { columns, rows, dx, dy }
+}
+
+// There are three ways to sample an octave, by how many cells the tile touches. Each passes the
+// noise along each row to `add`, in `unit`s.
+
+inline fn sample_one_cell(
+  turned: Turned,
+  rows: RowCount,
+  spans: Spans,
+  lane: Int,
+  add: fn(Int, Lanes),
+) {
+  (left, top) = (spans.column[lane], spans.row[lane])
+  var cell = [zeros; 8]
+  for part in 0..8 {
+    for k in 0..lanes { cell[part][k] = spans.first[part][lane] }
+  }
+
+  for row in 0..rows {
+    var values = zeros
+    for k in 0..lanes {
+      (dx, dy) = (turned.across(row, k) - left, turned.down(row, k) - top)
+      values[k] = blend_corners(dx, dy, part => cell[part][k])
+    }
+
+    add(row, values)
+  }
+}
+
+// A window is 4 by 4 cells, so each of their Gradients fits in a vector, and a shuffle looks it up.
+const window_side: F32 = 4.0
+const window_columns: Lanes = arrays.filled_by(k => F32(k % 4))
+const window_rows: Lanes = arrays.filled_by(k => F32(k / 4))
+
+// Further out on the lattice, a cell's number in the window would be rounded.
+const max_window_reach: F32 = 500_000.0
+
+inline fn sample_window(
+  turned: Turned,
+  rows: RowCount,
+  key: u32,
+  left: F32,
+  top: F32,
+  add: fn(Int, Lanes),
+) {
+  var lefts = zeros, tops = zeros
+  for k in 0..lanes {
+    (lefts[k], tops[k]) = (left + window_columns[k], top + window_rows[k])
+  }
+
+  window = cells_at([key; lanes], lefts, tops).hash_corners()
+  origin = to_low_bits - (window_side * top + left)
+  for row in 0..rows {
+    at = turned.places(row)
+    var values = zeros
+    for k in 0..lanes {
+      cell = Int(at.rows[k].mul_add(window_side, at.columns[k] + origin).bits() % lanes)
+      values[k] = blend_corners(at.dx[k], at.dy[k], part => window[part][cell])
+    }
+
+    add(row, values)
+  }
+}
+
+// Each row's cells are found a pass early, so that the processor has other work while it waits for
+// the hash's multiplications.
+inline fn sample_any_cells(turned: Turned, rows: RowCount, key: u32, add: fn(Int, Lanes)) {
+  var next = turned.places(0)
+  var next_cells = cells_at([key; lanes], next.columns, next.rows)
+  for row in 0..rows {
+    (at, cells) = (next, next_cells)
+    next = turned.places(row + 1)
+    next_cells = cells_at([key; lanes], next.columns, next.rows)
+
+    gradients = cells.hash_corners()
+    var values = zeros
+    for k in 0..lanes {
+      values[k] = blend_corners(at.dx[k], at.dy[k], part => gradients[part][k])
+    }
+
+    add(row, values)
+  }
+}
+
+// Calls `add(row, weight, values)` for each row of each octave in turn.
+inline fn Layers.sample(self, tile: Tile, add: fn(Int, F32, Lanes)) {
+  var turned = Turned {}
+  for number, group in @groups {
+    spans = group.spans(tile)
+    for lane in 0..min(lanes, @octaves.size - number * lanes) {
+      octave = @octaves[number * lanes + lane]
+      turned.set(tile, octave)
+      (left, top, weight) = (spans.column[lane], spans.row[lane], octave.weight)
+      if spans.more[lane] == 0.0 {
+        sample_one_cell(turned, tile.rows, spans, lane, (row, values) => add(row, weight, values))
+      } else if spans.more[lane] < window_side and left.abs() + top.abs() < max_window_reach {
+        sample_window(
+          turned,
+          tile.rows,
+          octave.key,
+          left,
+          top,
+          (row, values) => add(row, weight, values),
+        )
+      } else {
+        sample_any_cells(turned, tile.rows, octave.key, (row, values) => add(row, weight, values))
+      }
+    }
+  }
+}
+
+// Returns rolling noise around 0, for each point of the tile.
+pub simd fn Layers.rolling(self, tile: Tile) -> Field {
+  simd512.enable()
+  var sums = [zeros; tile_rows]
+  @sample(tile, (row, weight, values) => {
+    for k in 0..lanes { sums[row][k] += weight * unit * values[k] }
+  })
 
   sums
 }
 
 // Returns noise with sharp crests, from 0 up. An octave counts for more where the one before it was
 // high, so peaks are craggy and valleys are smooth.
-pub simd fn ridged(layers: [Octave], xs: [F32], ys: [F32]) -> List<F32> {
-  require xs.size == ys.size
-
-  claim result.size == xs.size
-
+pub simd fn Layers.ridged(self, tile: Tile) -> Field {
   simd512.enable()
-  var sums = List.filled(xs.size, F32(0)), carried = List.filled(xs.size, F32(1))
-  for octave in layers {
-    for i in 0..xs.size {
-      crest = max(1.0 - 2.0 * sample(octave, xs[i], ys[i]).abs(), 0.0)
-      ridge = crest * crest * carried[i]
-      sums[i] += octave.weight * ridge
-      carried[i] = min(0.2 + 1.4 * ridge, 1.0)
+  var sums = [zeros; tile_rows]
+  var carried = [[F32(1); lanes]; tile_rows]
+  @sample(tile, (row, weight, values) => {
+    for k in 0..lanes {
+      // A product with a power of two is exact, so fusing it with the sum changes nothing.
+      crest = larger(values[k].abs().mul_add(-2.0 * unit, 1.0), 0.0)
+      ridge = crest * crest * carried[row][k]
+      sums[row][k] += weight * ridge
+      carried[row][k] = smaller(0.2 + 1.4 * ridge, 1.0)
     }
-  }
+  })
 
   sums
 }

@@ -3,18 +3,29 @@ import ./plain
 // From -2 to 2, which is twice as far out as a map goes.
 fn coordinate(n: i16) -> F32 { F32(n) / 16_384.0 }
 
-test "a row of points gets exactly the plain version's noise" (
+// Points are from 2^-24 to 1/16 apart, so that every octave is sampled in each of the three ways.
+test "a tile of points gets exactly the plain version's noise" (
   seed: u64,
   count: OctaveCount,
-  points: List<(i16, i16)>,
+  corner: (i16, i16),
+  rows: RowCount,
+  closeness: u8,
 ) {
-  layers = octaves(seed, count, 2.0, 0.55)
-  xs = points.map(point => coordinate(point.0))
-  ys = points.map(point => coordinate(point.1))
-  (hills, crests) = (rolling(layers, xs, ys), ridged(layers, xs, ys))
-  for i in 0..points.size {
-    expect hills[i].bits() == plain.rolling(layers, xs[i], ys[i]).bits()
-    expect crests[i].bits() == plain.ridged(layers, xs[i], ys[i]).bits()
+  layers = Layers(octaves(seed, count, 2.0, 0.55))
+  gap = F32(1).ldexp(-4 - Int(closeness % 21))
+  tile = Tile {
+    xs: arrays.filled_by(k => coordinate(corner.0) + gap * F32(k)),
+    ys: arrays.filled_by(row => coordinate(corner.1) + gap * F32(row)),
+    rows,
+  }
+
+  (hills, crests) = (layers.rolling(tile), layers.ridged(tile))
+  for row in 0..rows {
+    y = tile.ys[row]
+    for k, x in tile.xs {
+      expect hills[row][k].bits() == plain.rolling(layers.octaves, x, y).bits()
+      expect crests[row][k].bits() == plain.ridged(layers.octaves, x, y).bits()
+    }
   }
 }
 
@@ -24,6 +35,10 @@ test "more octaves leave the first ones as they were" (seed: u64, count: OctaveC
 
 fn upright(key: u32) -> Octave {
   Octave { key, cosine: 1.0, sine: 0.0, shift_x: 0.0, shift_y: 0.0, weight: 1.0 }
+}
+
+fn sample(octave: Octave, x: F32, y: F32) -> F32 {
+  Layers([octave]).rolling(Tile { xs: [x; lanes], ys: [y; 2 * lanes], rows: 1 })[0][0]
 }
 
 test "gradient noise is 0 at each corner of its lattice" (key: u32, column: i16, row: i16) {

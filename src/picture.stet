@@ -82,14 +82,12 @@ pub fn Picture.paint(self, top: Int, bottom: Int) -> List<u8> {
   require 0 <= top < bottom <= @size
 
   // A slope needs the rows on both sides. At the map's edge, a row stands in for its neighbor.
-  var above = @island.row_heights(@size, max(top - 1, 0))
-  var heights = @island.row_heights(@size, top), pixels = List<u8>()
-  for row in top..bottom {
-    below = @island.row_heights(@size, min(row + 1, @size - 1))
-    var colors = paint_row(above, heights, below, @size)
-    if @grid is some(lines) { draw_grid(lines, row, heights, edit colors) }
+  heights = @island.heights(@size, top - 1, bottom + 1)
+  var pixels = List<u8>()
+  for i in 0..bottom - top {
+    var colors = paint_row(heights[i], heights[i + 1], heights[i + 2], @size)
+    if @grid is some(lines) { draw_grid(lines, top + i, heights[i + 1], edit colors) }
     for color in colors { pixels.extend([color.red, color.green, color.blue]) }
-    above = replace(edit heights, below)
   }
 
   pixels

@@ -65,7 +65,8 @@ pub fn height(island: Island, size: Int, column: Int, row: Int) -> F32 {
   (x, y) = (F32(2 * column - last) / F32(last), F32(2 * row - last) / F32(last))
   if max(x.abs(), y.abs()) >= 0.97 { return -1.0 }
 
-  (drift_x, drift_y) = (rolling(island.drift_x, x, y), rolling(island.drift_y, x, y))
+  (drift_x, drift_y) =
+    (rolling(island.drift_x.octaves, x, y), rolling(island.drift_y.octaves, x, y))
   (bent_x, bent_y) = (x + 0.8 * drift_x, y + 0.8 * drift_y)
   squared = x * x + y * y
   dome = 0.48 - 0.9 * (bent_x * bent_x + bent_y * bent_y) - 1.6 * (squared * squared * squared)
@@ -75,10 +76,10 @@ pub fn height(island: Island, size: Int, column: Int, row: Int) -> F32 {
   outward = dx * island.mountains.x + dy * island.mountains.y
   range = cubic(1.0 - (dx * dx + dy * dy + 1.2 * (outward * outward)).sqrt() / 0.62)
 
-  inland = dome + island.roughness * rolling(island.land, x, y) + 0.6 * range
+  inland = dome + island.roughness * rolling(island.land.octaves, x, y) + 0.6 * range
   var ground = if inland < -1.0 { F32(-1) } else { inland }
   if inland > 0.0 {
-    ridge = ridged(island.crags, x, y)
+    ridge = ridged(island.crags.octaves, x, y)
     crags = 0.07 * ridge + island.peak_height * range * (0.3 + ridge)
     ground = 0.1 * inland + cubic(inland / 0.7) * crags
   }

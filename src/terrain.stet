@@ -2,9 +2,14 @@
 // whatever its size in pixels. Sea level is 0, and the highest peaks are near 1.
 //
 // A change to any number or sum here changes the islands that people's seeds bring back.
+import arrays
 import fnv
+import masks
 import splitmix
-import ./noise { Octave, OctaveCount }
+import cpu/simd512
+import ./noise {
+  Field, Layers, OctaveCount, RowCount, Tile, lanes, larger, smaller, tile_rows, zeros,
+}
 import ./wishes { Region, Wishes }
 
 // A map's side in pixels. Past this, an F32 can't tell a pixel's position from its neighbor's.
@@ -21,11 +26,11 @@ const drift_distance: F32 = 0.8
 
 // All that the heights depend on.
 pub data Island {
-  land: List<Octave>,
-  drift_x: List<Octave>,  // These two push each point aside, which bends capes and bays.
-  drift_y: List<Octave>,
+  land: Layers,
+  drift_x: Layers,  // These two push each point aside, which bends capes and bays.
+  drift_y: Layers,
   roughness: F32,
-  crags: List<Octave>,
+  crags: Layers,
   mountains: Region,
   peak_height: F32,
 }
@@ -38,26 +43,19 @@ pub fn Island.new(seed: Str, octaves: OctaveCount, wished: Wishes = Wishes {}) -
   (drift_x, drift_y) = (splitmix.next(edit state), splitmix.next(edit state))
   region = Int(splitmix.next(edit state) % u64(Region.all.size))
   Island {
-    land: noise.octaves(land, octaves, wished.coast.frequency, wished.coast.gain),
-    drift_x: noise.octaves(drift_x, min(octaves, 3), 1.5, 0.42),
-    drift_y: noise.octaves(drift_y, min(octaves, 3), 1.5, 0.42),
+    land: Layers(noise.octaves(land, octaves, wished.coast.frequency, wished.coast.gain)),
+    drift_x: Layers(noise.octaves(drift_x, min(octaves, 3), 1.5, 0.42)),
+    drift_y: Layers(noise.octaves(drift_y, min(octaves, 3), 1.5, 0.42)),
     roughness: wished.coast.roughness,
-    crags: noise.octaves(crags, octaves, 4.2, 0.48),
+    crags: Layers(noise.octaves(crags, octaves, 4.2, 0.48)),
     mountains: wished.mountains else Region.all[region],
     peak_height: wished.peaks.height,
   }
 }
 
-// Where a column or a row lies on the map. The first is at -1, and the last is at 1.
-pub inline fn position(index: Int, size: MapSize) -> F32 {
-  require 0 <= index < size
-
-  F32(2 * index - (size - 1)) / F32(size - 1)
-}
-
 // Rises smoothly from 0 to 1 as `t` does, and is level outside that.
 inline fn smooth_step(t: F32) -> F32 {
-  share = min(max(t, 0.0), 1.0)
+  share = smaller(larger(t, 0.0), 1.0)
   share * share * (3.0 - 2.0 * share)
 }
 
@@ -68,49 +66,40 @@ inline fn dome(x: F32, y: F32, bent_x: F32, bent_y: F32) -> F32 {
   0.48 - 0.9 * (bent_x * bent_x + bent_y * bent_y) - 1.6 * (reach * reach * reach)
 }
 
-// It's 1 at the heart of the mountains, and falls to 0 around them. They lie in an oval that runs
-// along their side of the island, or in a circle if they're in the center.
-inline fn range_share(toward_x: F32, toward_y: F32, x: F32, y: F32) -> F32 {
+// The mountains lie in an oval that runs along their side of the island, or in a circle if they're
+// in the center. This is the square of a point's distance from its heart, as the oval measures it.
+inline fn range_distance_squared(toward_x: F32, toward_y: F32, x: F32, y: F32) -> F32 {
   (dx, dy) = (x - 0.34 * toward_x, y - 0.34 * toward_y)
   outward = dx * toward_x + dy * toward_y
-  smooth_step(1.0 - (dx * dx + dy * dy + 1.2 * (outward * outward)).sqrt() / 0.62)
+  dx * dx + dy * dy + 1.2 * (outward * outward)
+}
+
+const range_radius: F32 = 0.62
+
+// It's 1 at the heart of the mountains, and falls to 0 around them.
+inline fn range_share(distance_squared: F32) -> F32 {
+  smooth_step(1.0 - distance_squared.sqrt() / range_radius)
 }
 
 // `inland` is 0 at the shore. The land rises from there more gently than the sea bed falls, and
 // `crags` only stand on it some way in.
 inline fn ground(inland: F32, crags: F32) -> F32 {
-  max(min(inland, 0.1 * inland), sea_floor) + smooth_step(inland / 0.7) * crags
+  larger(smaller(inland, 0.1 * inland), sea_floor) + smooth_step(inland / 0.7) * crags
 }
 
-inline fn lower_toward_edges(height: F32, x: F32, y: F32) -> F32 {
-  kept = smooth_step((rim - x.abs()) / fade_width) * smooth_step((rim - y.abs()) / fade_width)
-  lowered = height - (height - sea_floor) * (1.0 - kept)
-  if (x.abs() >= rim) | (y.abs() >= rim) { sea_floor } else { lowered }
-}
+// How much of its height a column or a row keeps.
+inline fn edge_share(at: F32) -> F32 { smooth_step((rim - at.abs()) / fade_width) }
 
-simd fn Island.heights_along(self, xs: [F32], y: F32) -> List<F32> {
-  claim result.size == xs.size
-  claim every i in 0..xs.size {
-    if xs[i].abs() >= rim or y.abs() >= rim { result[i] == sea_floor }
+inline fn lower_toward_edges(tile: Tile, edit heights: Field) {
+  (across, down) = (arrays.map(tile.xs, edge_share), arrays.map(tile.ys, edge_share))
+  for row in 0..tile.rows {
+    for k in 0..lanes {
+      height = heights[row][k]
+      lowered = height - (height - sea_floor) * (1.0 - across[k] * down[row])
+      is_outside = (tile.xs[k].abs() >= rim) | (tile.ys[row].abs() >= rim)
+      heights[row][k] = if is_outside { sea_floor } else { lowered }
+    }
   }
-
-  ys = List.filled(xs.size, y)
-  (drift_xs, drift_ys) = (noise.rolling(@drift_x, xs, ys), noise.rolling(@drift_y, xs, ys))
-  (relief, ridges) = (noise.rolling(@land, xs, ys), noise.ridged(@crags, xs, ys))
-  (toward_x, toward_y) = (@mountains.x, @mountains.y)
-
-  var heights = List.filled(xs.size, F32(0))
-  for i in 0..xs.size {
-    (bent_x, bent_y) = (xs[i] + drift_distance * drift_xs[i], y + drift_distance * drift_ys[i])
-    range = range_share(toward_x, toward_y, xs[i] + 0.2 * drift_xs[i], y + 0.2 * drift_ys[i])
-
-    // The range lifts the land under it, so that a bay can't drown the mountains.
-    inland = dome(xs[i], y, bent_x, bent_y) + @roughness * relief[i] + 0.6 * range
-    crags = 0.07 * ridges[i] + @peak_height * range * (0.3 + ridges[i])
-    heights[i] = lower_toward_edges(ground(inland, crags), xs[i], y)
-  }
-
-  heights
 }
 
 // Whether a column or a row is the first or the last, or within 1% of the map's width of them.
@@ -118,14 +107,94 @@ pub spec fn is_border(index: Int, size: Int) -> Bool {
   100 * index <= size - 1 or 100 * (size - 1 - index) <= size - 1
 }
 
-// Returns the height of each pixel in a row, from west to east.
-pub fn Island.row_heights(self, size: MapSize, row: Int) -> List<F32> {
-  require 0 <= row < size
+// A tile may hang over the map's edge.
+pub type Corner = Int where -(1 << 25) <= it <= 1 << 25
 
-  claim result.size == size
-  claim every column in 0..size {
-    if is_border(column, size) or is_border(row, size) { result[column] == sea_floor }
+// Where each of n columns or rows lies. The map's first is at -1, and its last is at 1. Those
+// beyond them lie there too.
+inline fn positions<n>(first: Corner, size: MapSize) -> [F32; n] {
+  var at = [F32(0); n]
+  (start, last) = (i32(first), i32(size - 1))
+  for k in 0..n {
+    at[k] = F32(2 * min(max(start + i32(k), 0), last) - last) / F32(last)
   }
 
-  @heights_along(List.filled_by(size, column => position(column, size)), position(row, size))
+  at
+}
+
+// Returns the heights of `rows` rows of 16 pixels, from column `left` and row `top` on.
+pub simd fn Island.tile_heights(
+  self,
+  size: MapSize,
+  left: Corner,
+  top: Corner,
+  rows: RowCount,
+) -> Field {
+  tested claim every row in 0..rows, k in 0..lanes {
+    if is_border(left + k, size) or is_border(top + row, size) { result[row][k] == sea_floor }
+  }
+
+  simd512.enable()
+  tile = Tile { xs: positions(left, size), ys: positions(top, size), rows }
+  (drift_xs, drift_ys, relief) =
+    (@drift_x.rolling(tile), @drift_y.rolling(tile), @land.rolling(tile))
+  (toward_x, toward_y) = (@mountains.x, @mountains.y)
+
+  // Only the rows with land in them need crags, so those are gathered into a tile of their own.
+  var heights = [zeros; tile_rows], ranges = [zeros; tile_rows]
+  var land_rows = [0; tile_rows], land_ys = tile.ys, land_count = 0
+  for row in 0..rows {
+    y = tile.ys[row]
+    var distances = zeros, range = zeros, inland = zeros
+    for k in 0..lanes {
+      (x, drift_x, drift_y) = (tile.xs[k], drift_xs[row][k], drift_ys[row][k])
+      distances[k] =
+        range_distance_squared(toward_x, toward_y, x + 0.2 * drift_x, y + 0.2 * drift_y)
+      inland[k] = dome(x, y, x + drift_distance * drift_x, y + drift_distance * drift_y)
+        + @roughness * relief[row][k]
+    }
+
+    // The range lifts the land under it, so that a bay can't drown the mountains. Its square root
+    // and division are slow, and most rows are well clear of it.
+    if masks.bitmask_x16(k => distances[k] < 1.01 * range_radius * range_radius) != 0 {
+      for k in 0..lanes {
+        range[k] = range_share(distances[k])
+        inland[k] += 0.6 * range[k]
+      }
+    }
+
+    for k in 0..lanes { heights[row][k] = larger(inland[k], sea_floor) }
+    (land_rows[land_count], land_ys[land_count], ranges[land_count]) = (row, y, range)
+    land_count += Int(masks.bitmask_x16(k => inland[k] > 0.0) != 0)
+  }
+
+  if land_count > 0 {
+    ridges = @crags.ridged(Tile { xs: tile.xs, ys: land_ys, rows: land_count })
+    for i in 0..land_count {
+      row = land_rows[i]
+      for k in 0..lanes {
+        crags = 0.07 * ridges[i][k] + @peak_height * ranges[i][k] * (0.3 + ridges[i][k])
+        heights[row][k] = ground(heights[row][k], crags)
+      }
+    }
+  }
+
+  lower_toward_edges(tile, edit heights)
+  heights
+}
+
+// Returns the heights of the rows top..bottom, each from west to east.
+pub fn Island.heights(self, size: MapSize, top: Corner, bottom: Corner) -> List<List<F32>> {
+  var heights = List.filled(bottom - top, List<F32>())
+  for first in top..bottom by tile_rows {
+    rows = min(tile_rows, bottom - first)
+    for left in 0..size by lanes {
+      tile = @tile_heights(size, left, first, rows)
+      for row in 0..rows {
+        heights[first - top + row].extend(tile[row][..min(lanes, size - left)])
+      }
+    }
+  }
+
+  heights
 }

@@ -1,12 +1,11 @@
 import crc
+import sim
 import ./plain
 import ./wishes { Coast, Peaks }
 
 type SmallSize = Int where 2 <= it <= 40
 
-fn Island.all_heights(self, size: MapSize) -> List<List<F32>> {
-  List.filled_by(size, row => @row_heights(size, row))
-}
+fn Island.all_heights(self, size: MapSize) -> List<List<F32>> { @heights(size, 0, size) }
 
 test "heights are exactly the plain version's" (
   seed: Text,
@@ -19,6 +18,24 @@ test "heights are exactly the plain version's" (
     for column, height in heights {
       expect height.bits() == plain.height(island, size, column, row).bits()
       expect height.is_finite()
+    }
+  }
+}
+
+// On a small map, a tile covers many cells of nearly every octave. On a large one, it covers few.
+test "a tile of a map of any size has exactly the plain version's heights" (
+  seed: Text,
+  octaves: OctaveCount,
+  wished: Wishes,
+  rows: RowCount,
+) {
+  island = Island(seed, octaves, wished)
+  size = 2 + Sim.below((1 << (5 + Sim.below(20))) - 1)
+  (left, top) = (Sim.below(size), Sim.below(size))
+  heights = island.tile_heights(size, left, top, rows)
+  for row in 0..min(rows, size - top) {
+    for k in 0..min(lanes, size - left) {
+      expect heights[row][k].bits() == plain.height(island, size, left + k, top + row).bits()
     }
   }
 }

@@ -1,7 +1,7 @@
 // Compares every height of full-sized maps with the plain version's, bit for bit. The tests in src/
 // run vector code a lane at a time, and this runs the real instructions.
 import parallel
-import /src/noise { OctaveCount }
+import /src/noise { OctaveCount, tile_rows }
 import /src/plain
 import /src/terrain { Island, MapSize }
 import /src/wishes { Wishes }
@@ -9,7 +9,12 @@ import /src/wishes { Wishes }
 fn is_exact(seed: Str, octaves: OctaveCount, wished: Wishes, size: MapSize) -> Bool {
   island = Island(seed, octaves, wished)
   start = Clock.monotonic()
-  fast = parallel.filled_by(size, row => island.row_heights(size, row))
+  fast = parallel
+    .filled_by(size.ceil_div(tile_rows), band => {
+      island.heights(size, band * tile_rows, min((band + 1) * tile_rows, size))
+    })
+    .flatten()
+
   middle = Clock.monotonic()
   slow = parallel.filled_by(size, row => {
     List.filled_by(size, column => plain.height(island, size, column, row))
