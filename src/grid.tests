@@ -1,3 +1,34 @@
+import ./plain_picture
+
+fn Grid.cover(self, size: Int, column: Int, row: Int) -> F32 {
+  var cover = F32(0)
+  @lines(size, row - row % strip_rows).each_crossing(column - column % lanes, (crossed, covers) => {
+    if crossed == row % strip_rows { cover = covers[column % lanes] }
+  })
+
+  cover
+}
+
+type Side = Int where 2 <= it <= 4000
+type FewCells = Int where 1 <= it <= 200
+
+test "the lines cover exactly what the plain version's do" (
+  shape: Shape,
+  cells: FewCells,
+  size: Side,
+  left: u16,
+  top: u16,
+) {
+  grid = Grid { shape, cells }
+  var found = [zeros; strip_rows]
+  grid.lines(size, top).each_crossing(left, (row, covers) => { found[row] = covers })
+  for row, covers in found {
+    for k, cover in covers {
+      expect cover == plain_picture.grid_cover(grid, size, Int(left) + k, Int(top) + row)
+    }
+  }
+}
+
 test "squares of 80 pixels have lines on both sides of each 80th" (column: u16, row: u16) {
   (x, y) = (Int(column) % 2000, Int(row) % 2000)
   is_line = x % 80 is 0 | 79 or y % 80 is 0 | 79
@@ -6,8 +37,8 @@ test "squares of 80 pixels have lines on both sides of each 80th" (column: u16, 
 }
 
 // A hex's sides are halfway to its neighbors, whose centers are 1 from its own.
-test "hex lines run halfway between the two nearest centers" (across: u8, down: u8) {
-  (x, y) = (F64(across) / 64.0, F64(down) / 64.0)
+test "hex lines run halfway between the two nearest centers" (east: u8, south: u8) {
+  (x, y) = (F64(east) / 64.0, F64(south) / 64.0)
   var squares = List<F64>()
   for row in -2..8 {
     for column in -2..8 {
@@ -18,7 +49,8 @@ test "hex lines run halfway between the two nearest centers" (across: u8, down: 
   }
 
   squares.sort_by(square => square)
-  expect line_distance(:hex, x, y).is_near((squares[1] - squares[0]) / 2.0, 1e-9)
+  distance = line_distance(:hex, across(:hex, x), down(:hex, y))
+  expect distance.is_near((squares[1] - squares[0]) / 2.0, 1e-9)
 }
 
 test "any grid covers from none to all of a pixel" (grid: Grid, column: u8, row: u8) {

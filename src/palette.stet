@@ -1,4 +1,5 @@
 // The color of each height.
+import arrays
 import ./terrain { sea_floor }
 
 pub data Color { red: u8, green: u8, blue: u8 }
@@ -7,27 +8,33 @@ fn rgb(hex: Int) -> Color {
   Color { red: u8(hex >> 16), green: u8.wrap(hex >> 8), blue: u8.wrap(hex) }
 }
 
-inline fn channel(value: F32) -> u8 { u8((value + 0.5).to_int_clamped(0, 255)) }
+// A color in one lane of a vector. Its lowest byte is red, and then come green and blue.
+pub type Pixel = u32
 
-inline fn mix_channel(from: u8, to: u8, share: F32) -> u8 {
-  channel(F32(from) + (F32(to) - F32(from)) * share)
+pub inline fn Color.pixel(self) -> Pixel { u32(@red) | (u32(@green) << 8) | (u32(@blue) << 16) }
+
+pub fn Color.of(pixel: Pixel) -> Color {
+  Color { red: u8.wrap(pixel), green: u8.wrap(pixel >> 8), blue: u8.wrap(pixel >> 16) }
 }
 
-// Returns the color that's `share` of the way to `other`.
-pub inline fn Color.toward(self, other: Color, share: F32) -> Color {
-  Color {
-    red: mix_channel(@red, other.red, share),
-    green: mix_channel(@green, other.green, share),
-    blue: mix_channel(@blue, other.blue, share),
-  }
+// Returns the pixel whose channels are `f(shift)`, rounded.
+inline fn pixel_by(f: fn(Shift) -> F32) -> Pixel {
+  rounded(f(0)) | (rounded(f(8)) << 8) | (rounded(f(16)) << 16)
 }
 
-pub inline fn Color.lit(self, light: F32) -> Color {
-  Color {
-    red: channel(F32(@red) * light),
-    green: channel(F32(@green) * light),
-    blue: channel(F32(@blue) * light),
-  }
+type Shift = Int where 0 <= it <= 16
+
+inline fn rounded(value: F32) -> u32 { u32((value + 0.5).to_int_clamped(0, 255)) }
+
+inline fn channel(pixel: Pixel, shift: Shift) -> F32 { F32(i32((pixel >> shift) & 255)) }
+
+// Returns the color that's `share` of the way from one to the other.
+pub inline fn mix(from: Pixel, to: Pixel, share: F32) -> Pixel {
+  pixel_by(shift => channel(from, shift) + (channel(to, shift) - channel(from, shift)) * share)
+}
+
+pub inline fn lit(pixel: Pixel, light: F32) -> Pixel {
+  pixel_by(shift => channel(pixel, shift) * light)
 }
 
 const ramp_steps = 1024
@@ -40,13 +47,13 @@ fn ramp(stops: [Stop]) -> List<Color> {
     at = F32(step) / F32(ramp_steps)
     next = stops[1..].find_where(stop => stop.at >= at) else panic("the last stop is at 1")
     (low, high) = (stops[next], stops[next + 1])
-    low.color.toward(high.color, (at - low.at) / (high.at - low.at))
+    Color.of(mix(low.color.pixel(), high.color.pixel(), (at - low.at) / (high.at - low.at)))
   })
 }
 
 pub const open_sea = Color { red: 0x1b, green: 0x45, blue: 0x6e }
 
-const by_depth: List<Color> = ramp([
+pub const by_depth: List<Color> = ramp([
   Stop { at: 0.0, color: rgb(0xb4e6dc) },   // surf
   Stop { at: 0.04, color: rgb(0x7fd0ce) },  // shallows
   Stop { at: 0.18, color: rgb(0x4aabc0) },
@@ -55,7 +62,7 @@ const by_depth: List<Color> = ramp([
   Stop { at: 1.0, color: open_sea },
 ])
 
-const by_height: List<Color> = ramp([
+pub const by_height: List<Color> = ramp([
   Stop { at: 0.0, color: rgb(0xe6d7a3) },  // beach
   Stop { at: 0.008, color: rgb(0xdccf96) },
   Stop { at: 0.018, color: rgb(0x9fba6c) },  // grass
@@ -69,11 +76,16 @@ const by_height: List<Color> = ramp([
   Stop { at: 1.0, color: rgb(0xfbfaf8) },
 ])
 
-inline fn step_of(share: F32) -> Int { (share * F32(ramp_steps)).to_int_clamped(0, ramp_steps) }
+// Both ramps in one table, so that one gather serves a row of land and water.
+const land_start = ramp_steps + 1
 
-pub inline fn color_of(height: F32) -> Color {
-  claim if height == sea_floor { result == open_sea }
+const ramps: [Pixel; 2 * land_start] = arrays.filled_by(i => {
+  if i < land_start { by_depth[i].pixel() } else { by_height[i - land_start].pixel() }
+})
 
-  if height <= sea_floor { return open_sea }
-  if height > 0.0 { by_height[step_of(height)] } else { by_depth[step_of(-height)] }
+pub inline fn color_of(height: F32) -> Pixel {
+  tested claim if height == sea_floor { result == open_sea.pixel() }
+
+  step = i32((height.abs() * F32(ramp_steps)).to_int_clamped(0, ramp_steps))
+  ramps[if height > 0.0 { step + land_start } else { step }]
 }

@@ -8,8 +8,8 @@ test "every depth looks like water, and no height does" {
 }
 
 test "sea level is water, and anything above it is land" {
-  expect color_of(0.0).is_watery()
-  expect not color_of(F32.smallest_normal()).is_watery()
+  expect Color.of(color_of(0.0)).is_watery()
+  expect not Color.of(color_of(F32.smallest_normal())).is_watery()
 }
 
 test "water gets darker with depth, down to the open sea" {

@@ -1,6 +1,11 @@
-// Paints an island's map.
-import ./grid { Grid }
-import ./palette { Color }
+// Paints an island's map. It goes along a strip of 32 rows, 16 columns at a time, so the heights
+// that it keeps fit in the processor's nearest cache.
+import masks
+import cpu/simd
+import cpu/simd512
+import ./grid { Grid, Lines, strip_rows }
+import ./noise { Lanes, lanes, larger, smaller, tile_rows, zeros }
+import ./palette { Color, Pixel }
 import ./terrain { Island, MapSize, sea_floor }
 
 pub data Picture { island: Island, size: MapSize, grid: Grid? = none }
@@ -11,69 +16,158 @@ data Slope { east: F32, south: F32 }
 // A height of 1 is shaded as if it were this share of the map's width.
 const relief: F32 = 0.11
 
-const shore_ink = Color { red: 0x4a, green: 0x55, blue: 0x4a }
+pub const shore_ink = Color { red: 0x4a, green: 0x55, blue: 0x4a }
 
-const land_grid_ink = Color { red: 0x28, green: 0x22, blue: 0x18 }
-const water_grid_ink = Color { red: 0xc8, green: 0xe6, blue: 0xf5 }
+pub const land_grid_ink = Color { red: 0x28, green: 0x22, blue: 0x18 }
+pub const water_grid_ink = Color { red: 0xc8, green: 0xe6, blue: 0xf5 }
 
 // How brightly a sun in the northwest, 45 degrees up, lights a slope. Level ground gets 1.
 inline fn hill_light(slope: Slope, size: MapSize) -> F32 {
   scale = relief * F32(size)
   (east, south) = (slope.east * scale, slope.south * scale)
   sun = (1.0 + 0.7071 * (east + south)) / (1.0 + east * east + south * south).sqrt()
-  0.45 + 0.55 * max(sun, 0.0)
+  0.45 + 0.55 * larger(sun, 0.0)
 }
+
+inline fn shore_width(size: MapSize) -> F32 { F32(size) / 1600.0 }
+
+inline fn Slope.squared(self) -> F32 { @east * @east + @south * @south }
 
 // How much of a pixel of land the shoreline covers. Height over steepness is about how many pixels
 // away the water is.
 inline fn shore_cover(height: F32, slope: Slope, size: MapSize) -> F32 {
-  width = F32(size) / 1600.0
-  steepness = (slope.east * slope.east + slope.south * slope.south).sqrt()
-  if height >= width * steepness {
-    0.0
-  } else {
-    min(width, 1.0) * (1.0 - height / (width * steepness))
-  }
+  width = shore_width(size)
+  shore = width * slope.squared().sqrt()
+  if height >= shore { 0.0 } else { smaller(width, 1.0) * (1.0 - height / shore) }
 }
 
-inline fn shade(height: F32, slope: Slope, size: MapSize) -> Color {
-  claim if height == sea_floor { result == palette.open_sea }
-
-  color = palette.color_of(height)
-  if height <= 0.0 { return color }
-  color.lit(hill_light(slope, size)).toward(shore_ink, shore_cover(height, slope, size))
+// It's true wherever `shore_cover` is above 0, and takes no square root.
+inline fn may_be_shore(height: F32, slope: Slope, size: MapSize) -> Bool {
+  height * height <= 1.01 * shore_width(size) * shore_width(size) * slope.squared()
 }
 
-fn paint_row(above: [F32], heights: [F32], below: [F32], size: MapSize) -> List<Color> {
-  require above.size == size, heights.size == size, below.size == size
+type Pixels = [Pixel; lanes]
 
-  claim result.size == size
-  claim every column in 0..size {
-    if heights[column] == sea_floor { result[column] == palette.open_sea }
+// The heights of 16 pixels, and of their neighbors on each side.
+data Ground { heights: Lanes, west: Lanes, east: Lanes, north: Lanes, south: Lanes }
+
+inline fn Ground.slope(self, k: Int) -> Slope {
+  Slope { east: (@east[k] - @west[k]) * 0.5, south: (@south[k] - @north[k]) * 0.5 }
+}
+
+inline fn Ground.shade(self, size: MapSize) -> Pixels {
+  tested claim every k in 0..lanes {
+    if @heights[k] == sea_floor { result[k] == palette.open_sea.pixel() }
   }
 
-  List.filled_by(size, column => {
-    (west, east) = (heights[max(column - 1, 0)], heights[min(column + 1, size - 1)])
-    slope = Slope { east: (east - west) / 2.0, south: (below[column] - above[column]) / 2.0 }
-    shade(heights[column], slope, size)
-  })
+  var pixels = [Pixel(0); lanes]
+  for k in 0..lanes { pixels[k] = palette.color_of(@heights[k]) }
+  land = masks.bitmask_x16(k => @heights[k] > 0.0)
+  if land == 0 { return pixels }
+
+  for k in 0..lanes {
+    lit = palette.lit(pixels[k], hill_light(@slope(k), size))
+    pixels[k] = if @heights[k] > 0.0 { lit } else { pixels[k] }
+  }
+
+  if land & masks.bitmask_x16(k => may_be_shore(@heights[k], @slope(k), size)) != 0 {
+    for k in 0..lanes {
+      inked = palette.mix(pixels[k], shore_ink.pixel(), shore_cover(@heights[k], @slope(k), size))
+      pixels[k] = if @heights[k] > 0.0 { inked } else { pixels[k] }
+    }
+  }
+
+  pixels
+}
+
+// The heights of 16 columns of a strip, with a row more above and below it for the slopes.
+type Block = [Lanes; strip_rows + 2]
+
+// The colors of those columns.
+type Colors = [Pixels; strip_rows]
+
+type StripRows = Int where 1 <= it <= strip_rows
+
+simd fn shade_block(
+  west: Block,
+  block: Block,
+  east: Block,
+  rows: StripRows,
+  size: MapSize,
+  edit colors: Colors,
+) {
+  simd512.enable()
+  simd.enable_gathers()
+  for row in 0..rows {
+    (before, heights, after) = (west[row + 1], block[row + 1], east[row + 1])
+    var wests = zeros, easts = zeros
+    for k in 0..lanes {
+      wests[k] = if k == 0 { before[lanes - 1] } else { heights[k - 1] }
+    }
+
+    for k in 0..lanes {
+      easts[k] = if k == lanes - 1 { after[0] } else { heights[k + 1] }
+    }
+
+    ground = Ground { heights, west: wests, east: easts, north: block[row], south: block[row + 2] }
+    colors[row] = ground.shade(size)
+  }
 }
 
 // The lines are dark on land and pale on water, and the map shows through them.
-fn draw_grid(lines: Grid, row: Int, heights: [F32], edit colors: [Color]) {
-  require heights.size == colors.size
-
-  for column, height in heights {
-    cover = lines.cover(heights.size, column, row)
-    if cover > 0.0 {
-      (ink, strength) = if height > 0.0 {
-        (land_grid_ink, F32(0.6))
-      } else {
-        (water_grid_ink, F32(0.3))
-      }
-
-      colors[column] = colors[column].toward(ink, strength * cover)
+simd fn draw_grid(lines: Lines, left: Int, block: Block, edit colors: Colors) {
+  simd512.enable()
+  lines.each_crossing(left, (row, covers) => {
+    for k in 0..lanes {
+      is_land = block[row + 1][k] > 0.0
+      ink = if is_land { land_grid_ink.pixel() } else { water_grid_ink.pixel() }
+      strength: F32 = if is_land { 0.6 } else { 0.3 }
+      colors[row][k] = palette.mix(colors[row][k], ink, strength * covers[k])
     }
+  })
+}
+
+// Writes three bytes for each pixel of `colors` that's on the map.
+simd fn store_block(colors: Colors, rows: StripRows, left: Size, size: MapSize, edit strip: [u8]) {
+  require left < size, strip.size == 3 * size * rows
+
+  simd512.enable()
+  for row in 0..rows {
+    at = 3 * (row * size + left)
+    if left + lanes <= size {
+      var bytes = [u8(0); 4 * lanes], packed = [u8(0); 4 * lanes]
+      for k in 0..4 * lanes { bytes[k] = u8.wrap(colors[row][k / 4] >> (8 * (k % 4))) }
+      for k in 0..4 * lanes { packed[k] = bytes[(k / 3 * 4 + k % 3) % (4 * lanes)] }
+      edit out = strip[at..at + 3 * lanes]
+      for k in 0..3 * lanes { out[k] = packed[k] }
+    } else {
+      for k in 0..3 * (size - left) { strip[at + k] = u8.wrap(colors[row][k / 3] >> (8 * (k % 3))) }
+    }
+  }
+}
+
+simd fn Picture.find_heights(self, left: Int, top: Int, rows: StripRows, edit block: Block) {
+  simd512.enable()
+  for first in 0..rows + 2 by tile_rows {
+    heights = @island.tile_heights(@size, left, top - 1 + first, min(tile_rows, rows + 2 - first))
+    for row in 0..tile_rows { block[first + row] = heights[row] }
+  }
+}
+
+fn Picture.paint_strip(self, top: Int, rows: StripRows, edit strip: [u8]) {
+  lines = @grid.map(grid => grid.lines(@size, top))
+  var colors = [[Pixel(0); lanes]; strip_rows]
+
+  // These take turns to be the block that's painted and its two neighbors. Past the map's edge,
+  // there's open sea.
+  var blocks = [[[sea_floor; lanes]; strip_rows + 2]; 3]
+  @find_heights(0, top, rows, edit blocks[0])
+  for number in 0..@size.ceil_div(lanes) {
+    (left, west, here, east) = (number * lanes, (number + 2) % 3, number % 3, (number + 1) % 3)
+    @find_heights(left + lanes, top, rows, edit blocks[east])
+    shade_block(blocks[west], blocks[here], blocks[east], rows, @size, edit colors)
+    if lines is some(drawn) { draw_grid(drawn, left, blocks[here], edit colors) }
+    store_block(colors, rows, left, @size, edit strip)
   }
 }
 
@@ -81,13 +175,12 @@ fn draw_grid(lines: Grid, row: Int, heights: [F32], edit colors: [Color]) {
 pub fn Picture.paint(self, top: Int, bottom: Int) -> List<u8> {
   require 0 <= top < bottom <= @size
 
-  // A slope needs the rows on both sides. At the map's edge, a row stands in for its neighbor.
-  heights = @island.heights(@size, top - 1, bottom + 1)
-  var pixels = List<u8>()
-  for i in 0..bottom - top {
-    var colors = paint_row(heights[i], heights[i + 1], heights[i + 2], @size)
-    if @grid is some(lines) { draw_grid(lines, top + i, heights[i + 1], edit colors) }
-    for color in colors { pixels.extend([color.red, color.green, color.blue]) }
+  row_bytes = 3 * @size
+  var pixels = List.filled(row_bytes * (bottom - top), u8(0))
+  for first in top..bottom by strip_rows {
+    rows = min(strip_rows, bottom - first)
+    at = row_bytes * (first - top)
+    @paint_strip(first, rows, edit pixels[at..at + row_bytes * rows])
   }
 
   pixels

@@ -1,3 +1,5 @@
+import ./noise { OctaveCount }
+import ./plain_picture
 import ./wishes { Wishes }
 
 type SmallSize = Int where 3 <= it <= 40
@@ -12,13 +14,27 @@ test "slopes that face the northwest are lit, and those that face away are in sh
   expect tilted(0.0, -0.03) < 0.95
 }
 
+// The color of ground at a height of 0.3, between neighbors of these heights.
+fn color_between(west: F32, east: F32, north: F32, south: F32) -> Color {
+  var block = [[F32(0.3); lanes]; strip_rows + 2], colors = [[Pixel(0); lanes]; strip_rows]
+  (block[1][0], block[1][2], block[0][1], block[2][1]) = (west, east, north, south)
+  shade_block(block, block, block, 1, 3, edit colors)
+  Color.of(colors[0][1])
+}
+
 test "the west and north sides of a hill are painted lighter than the others" {
-  (low, middle, high) = ([F32(0.1); 3], [F32(0.3); 3], [F32(0.5); 3])
-  level = paint_row(middle, middle, middle, 3)[1]
-  expect paint_row(low, middle, high, 3)[1].green > level.green
-  expect paint_row(high, middle, low, 3)[1].green < level.green
-  expect paint_row(middle, [0.1, 0.3, 0.5], middle, 3)[1].green > level.green
-  expect paint_row(middle, [0.5, 0.3, 0.1], middle, 3)[1].green < level.green
+  level = color_between(0.3, 0.3, 0.3, 0.3)
+  expect color_between(0.3, 0.3, 0.1, 0.5).green > level.green
+  expect color_between(0.3, 0.3, 0.5, 0.1).green < level.green
+  expect color_between(0.1, 0.5, 0.3, 0.3).green > level.green
+  expect color_between(0.5, 0.1, 0.3, 0.3).green < level.green
+}
+
+fn shade(height: F32, slope: Slope, size: MapSize) -> Color {
+  (east, south) = ([2.0 * slope.east; lanes], [2.0 * slope.south; lanes])
+  Color.of(
+    Ground { heights: [height; lanes], west: zeros, east, north: zeros, south }.shade(size)[0]
+  )
 }
 
 test "water looks like water, and land doesn't, on any slope" (
@@ -30,6 +46,18 @@ test "water looks like water, and land doesn't, on any slope" (
   height = F32(thousandths) / 1000.0
   color = shade(height, Slope { east: F32(east) / 4096.0, south: F32(south) / 4096.0 }, size)
   if height > 0.0 { expect color.blue <= color.red } else { expect color.blue - 20 > color.red }
+  expect color == plain_picture.shade(height, F32(east) / 4096.0, F32(south) / 4096.0, size)
+}
+
+test "pixels are exactly the plain version's" (
+  seed: Text,
+  octaves: OctaveCount,
+  wished: Wishes,
+  size: SmallSize,
+  lines: Grid?,
+) {
+  map = Picture { island: Island(seed, octaves, wished), size, grid: lines }
+  expect map.paint(0, size) == plain_picture.paint(map, 0, size)
 }
 
 test "bands join with no seam" (seed: Text, wished: Wishes, size: SmallSize, lines: Grid?, at: u8) {

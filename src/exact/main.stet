@@ -1,12 +1,21 @@
-// Compares every height of full-sized maps with the plain version's, bit for bit. The tests in src/
-// run vector code a lane at a time, and this runs the real instructions.
+// Compares every height and pixel of full-sized maps with the plain versions', bit for bit. The
+// tests in src/ run vector code a lane at a time, and this runs the real instructions.
 import parallel
+import /src/grid { Grid }
 import /src/noise { OctaveCount, tile_rows }
+import /src/picture { Picture }
 import /src/plain
+import /src/plain_picture
 import /src/terrain { Island, MapSize }
 import /src/wishes { Wishes }
 
-fn is_exact(seed: Str, octaves: OctaveCount, wished: Wishes, size: MapSize) -> Bool {
+fn is_exact(
+  seed: Str,
+  octaves: OctaveCount,
+  wished: Wishes,
+  size: MapSize,
+  grid: Grid? = none,
+) -> Bool {
   island = Island(seed, octaves, wished)
   start = Clock.monotonic()
   fast = parallel
@@ -29,14 +38,30 @@ fn is_exact(seed: Str, octaves: OctaveCount, wished: Wishes, size: MapSize) -> B
   }
 
   Console.print("{seed}: {wrong} heights differ; vector {middle - start}, plain {end - middle}")
-  wrong == 0
+
+  map = Picture { island, size, grid }
+  spoiled = parallel
+    .filled_by(size.ceil_div(50), band => {
+      (top, bottom) = (50 * band, min(50 * band + 50, size))
+      Int(map.paint(top, bottom) != plain_picture.paint(map, top, bottom))
+    })
+    .sum()
+
+  Console.print("{seed}: {spoiled} bands of pixels differ")
+  wrong == 0 and spoiled == 0
 }
 
 fn main() -> u8 {
   // Odd sizes leave some points over after the last whole vector.
   results = [
-    is_exact("Skull Rock", 8, Wishes { coast: :ragged, mountains: :north }, 2000),
-    is_exact("fine", 20, Wishes { coast: :shattered, peaks: :towering }, 511),
+    is_exact("Skull Rock", 8, Wishes { coast: :ragged, mountains: :north }, 2000, Grid {
+      shape: :hex,
+      cells: 25,
+    }),
+    is_exact("fine", 20, Wishes { coast: :shattered, peaks: :towering }, 511, Grid {
+      shape: :square,
+      cells: 7,
+    }),
     is_exact("coarse", 1, Wishes { coast: :smooth, mountains: :center, peaks: :hills }, 333),
     is_exact("tiny", 8, Wishes { mountains: :southwest, peaks: :flat }, 15),
   ]

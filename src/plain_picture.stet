@@ -1,0 +1,104 @@
+// The plain pixel-by-pixel version of the painting, which the tests and src/exact hold the vector
+// code to. Like plain.stet, it shares only data with that code, and the command doesn't use it.
+import ./grid { Grid, Shape }
+import ./palette { Color, by_depth, by_height }
+import ./picture { Picture, land_grid_ink, shore_ink, water_grid_ink }
+import ./plain
+
+fn channel(value: F32) -> u8 { u8((value + 0.5).to_int_clamped(0, 255)) }
+
+fn mix_channel(from: u8, to: u8, share: F32) -> u8 {
+  channel(F32(from) + (F32(to) - F32(from)) * share)
+}
+
+fn mix(from: Color, to: Color, share: F32) -> Color {
+  Color {
+    red: mix_channel(from.red, to.red, share),
+    green: mix_channel(from.green, to.green, share),
+    blue: mix_channel(from.blue, to.blue, share),
+  }
+}
+
+// `east` and `south` are how much the ground rises from one pixel to the next.
+pub fn shade(height: F32, east: F32, south: F32, size: Int) -> Color {
+  step = (height.abs() * 1024.0).to_int_clamped(0, 1024)
+  if height <= 0.0 { return by_depth[step] }
+
+  scale = 0.11 * F32(size)
+  (x, y) = (east * scale, south * scale)
+  light = 0.45 + 0.55 * max((1.0 + 0.7071 * (x + y)) / (1.0 + x * x + y * y).sqrt(), 0.0)
+  lit = Color {
+    red: channel(F32(by_height[step].red) * light),
+    green: channel(F32(by_height[step].green) * light),
+    blue: channel(F32(by_height[step].blue) * light),
+  }
+
+  width = F32(size) / 1600.0
+  shore = width * (east * east + south * south).sqrt()
+  if height >= shore {
+    lit
+  } else {
+    mix(lit, shore_ink, min(width, 1.0) * (1.0 - height / shore))
+  }
+}
+
+const root_three = 1.7320508075688772
+
+// How far `at` is from the nearest multiple of `period`.
+fn off_multiple(at: F64, period: F64) -> F64 { (at - (at / period + 0.5).floor() * period).abs() }
+
+// How far a point is inside the nearest hex of every other row, or outside it if that's negative.
+// One of those hexes has its center at (0, 0).
+fn depth_in_hex(x: F64, y: F64) -> F64 {
+  (dx, dy) = (off_multiple(x, 1.0), off_multiple(y, root_three))
+  0.5 - max(dx, 0.5 * dx + 0.5 * root_three * dy)
+}
+
+// How far a point is from the nearest line. All three are in widths of a cell.
+fn line_distance(shape: Shape, x: F64, y: F64) -> F64 {
+  match shape {
+    :square => min(off_multiple(x, 1.0), off_multiple(y, 1.0))
+    :hex => {
+      down = y - 1.0 / root_three
+      max(depth_in_hex(x - 0.5, down), depth_in_hex(x, down - 0.5 * root_three))
+    }
+  }
+}
+
+// How much of a pixel the lines cover, from 0 to 1, on a map that's `size` pixels square.
+pub fn grid_cover(grid: Grid, size: Int, column: Int, row: Int) -> F32 {
+  cell = F64(size) / F64(grid.cells)
+  pixels = cell * line_distance(grid.shape, (F64(column) + 0.5) / cell, (F64(row) + 0.5) / cell)
+  width = max(F64(size) / 1000.0, 1.0)
+  F32((0.5 * width + 0.5 - pixels).clamp(0.0, 1.0))
+}
+
+// Returns the red, green and blue of each pixel in the rows top..bottom.
+pub fn paint(map: Picture, top: Int, bottom: Int) -> List<u8> {
+  last = map.size - 1
+  heights = List.filled_by(bottom - top + 2, i => {
+    row = (top + i - 1).clamp(0, last)
+    List.filled_by(map.size, column => plain.height(map.island, map.size, column, row))
+  })
+
+  var pixels = List<u8>()
+  for i in 0..bottom - top {
+    (above, row, below) = (heights[i], heights[i + 1], heights[i + 2])
+    for column, height in row {
+      east = (row[min(column + 1, last)] - row[max(column - 1, 0)]) / 2.0
+      var color = shade(height, east, (below[column] - above[column]) / 2.0, map.size)
+      if map.grid is some(lines) {
+        cover = grid_cover(lines, map.size, column, top + i)
+        color = if height > 0.0 {
+          mix(color, land_grid_ink, 0.6 * cover)
+        } else {
+          mix(color, water_grid_ink, 0.3 * cover)
+        }
+      }
+
+      pixels.extend([color.red, color.green, color.blue])
+    }
+  }
+
+  pixels
+}
