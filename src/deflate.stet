@@ -1,137 +1,308 @@
 // Compresses the pieces of a DEFLATE stream (RFC 1951), each by itself, so that they can be made
 // side by side. A filtered picture is mostly small numbers and runs of zeros, so this looks only
 // for runs, and leaves the rest to a Huffman code.
-import cursor/low_bits
+import arrays
+import hint
+import masks
+import cpu/simd512
+import ./huffman { Code }
 
 // The empty block that ends a stream of pieces.
 pub const last_block: [u8; 5] = [1, 0, 0, 0xff, 0xff]
 
 const symbol_count = 286
 const end_of_block = 256
-const max_code_bits = 15
 const min_run = 4  // A run of three may be sent too, but its literals are usually shorter.
 const max_run = 258
 
-// A symbol, and the extra bits that follow its code. After a run's length, they end with a 0, which
-// is the code for a distance of 1.
-data Token { symbol: u16, extra: u8 = 0, extra_bits: u8 = 0 }
+const block = 64  // the bytes in a vector
 
-fn run_token(length: Int) -> Token {
-  require 3 <= length <= max_run
+// A run's symbol, and the extra bits that follow its code. They end with a 0, which is the code for
+// a distance of 1.
+data RunToken { symbol: u16, extra: u8 = 0, extra_bits: u8 = 0 }
 
-  if length == max_run { return Token { symbol: 285, extra_bits: 1 } }
+fn run_token(length: Int) -> RunToken {
+  if length == max_run { return RunToken { symbol: 285, extra_bits: 1 } }
   excess = u8(length - 3)
   bits = max(excess.bit_width() - 3, 0)
-  Token {
+  RunToken {
     symbol: u16(257 + 4 * bits + (excess >> bits)),
     extra: u8(excess % (1 << bits)),
     extra_bits: u8(bits + 1),
   }
 }
 
-fn tokenize(bytes: [u8]) -> List<Token> {
-  var tokens = List<Token>(), at = 0
-  while at < bytes.size {
-    byte = bytes[at]
-    tokens.push(Token { symbol: byte })
-    at += 1
+const run_tokens: [RunToken; max_run + 1] =
+  arrays.filled_by(length => run_token(max(length, min_run)))
 
-    var run = 0
-    while run < max_run and at + run < bytes.size and bytes[at + run] == byte { run += 1 }
-    if run >= min_run {
-      tokens.push(run_token(run))
-      at += run
+// A run has been replaced by two zeros at `at`, which hold the places of its code and extra bits.
+data Run { at: u32, token: RunToken }
+
+// Of a piece's bytes, those before `taken` have been squeezed into those before `kept`.
+data Squeeze { taken: Size = 0, kept: Size = 0, runs: List<Run> = [] }
+
+// Keeps the bytes up to `end` as they are.
+inline fn Squeeze.keep(edit self, edit bytes: [u8], end: Size) {
+  count = end - @taken
+  if count <= block and @kept + block <= @taken and @taken + block <= bytes.size {
+    // Copying too much is quicker, and spoils only what has been taken already.
+    var moved = [u8(0); block]
+    for k in 0..block { moved[k] = bytes[@taken + k] }
+    for k in 0..block { bytes[@kept + k] = moved[k] }
+  } else {
+    bytes.copy_items(@taken, @kept, count)
+  }
+
+  (@taken, @kept) = (end, @kept + count)
+}
+
+// Replaces the bytes in start..end, which all repeat the one before them. A longer stretch than a
+// run can hold starts again with a literal.
+inline fn Squeeze.replace(edit self, edit bytes: [u8], start: Size, end: Size) {
+  var from = start
+  while from + min_run <= end {
+    length = min(end - from, max_run)
+    @keep(edit bytes, from)
+    bytes.store_le16(@kept, 0)
+    @runs.push(Run { at: u32(@kept), token: run_tokens[length] })
+    (@taken, @kept) = (from + length, @kept + 2)
+    from += length + 1
+  }
+}
+
+// Returns a bit for each of the 64 bytes from `at` on that repeats the one before it.
+inline fn repeats(bytes: [u8], at: Size) -> u64 {
+  require at >= 1
+
+  if at + block <= bytes.size {
+    return masks.bitmask_x64(k => bytes[at + k] == bytes[at + k - 1])
+  }
+
+  var found: u64 = 0
+  for i in at..bytes.size { found |= u64(bytes[i] == bytes[i - 1]) << (i - at) }
+  found
+}
+
+// Replaces each run, and moves what's left to the front.
+simd fn squeeze(edit bytes: [u8]) -> Squeeze {
+  simd512.enable()
+  var done = Squeeze {}, next = repeats(bytes, 1), start = 0, in_run: u64 = 0
+  for at in 1..bytes.size by block {
+    // Reading a block ahead also keeps the reads clear of what `replace` writes.
+    here = replace(edit next, repeats(bytes, at + block))
+    var fours = here
+    for i in 1..min_run { fours &= (here >> i) | (next <<% (block - i)) }
+
+    var edges = fours ^ ((fours <<% 1) | in_run)
+    if edges == 0 { continue }
+    if in_run == 1 {
+      done.replace(edit bytes, start, at + masks.first_set_bit(edges) + min_run - 1)
+      edges = masks.clear_first_set_bit(edges)
     }
-  }
 
-  tokens.push(Token { symbol: end_of_block })
-  tokens
-}
-
-// Returns each symbol's depth in a Huffman tree, or 0 if it isn't used.
-fn tree_depths(counts: [Int]) -> List<Int> {
-  var depths = List.filled(counts.size, 0), trees = List<(Int, List<Int>)>()
-  for symbol, count in counts {
-    if count > 0 { trees.push((count, [symbol])) }
-  }
-
-  loop {
-    trees.sort_by(tree => -tree.0)
-    lightest = trees.pop() else return depths
-    next = trees.pop() else return depths
-    symbols = lightest.1 + next.1
-    for symbol in symbols { depths[symbol] += 1 }
-    trees.push((lightest.0 + next.0, symbols))
-  }
-}
-
-// Evens the counts out until no code is longer than the format allows.
-fn code_lengths(take counts: List<Int>) -> List<Int> {
-  loop {
-    lengths = tree_depths(counts)
-    if lengths.all(length => length <= max_code_bits) { return lengths }
-    for edit count in counts { count = count.ceil_div(2) }
-  }
-}
-
-// Returns a code with its bits in the order that they're written.
-fn reversed(code: Int, length: Int) -> Int {
-  var turned = 0
-  for bit in 0..length { turned = turned * 2 + ((code >> bit) & 1) }
-  turned
-}
-
-// Shorter codes come first, and those of one length are in the order of their symbols.
-fn canonical_codes(lengths: [Int]) -> List<Int> {
-  var codes = List.filled(lengths.size, 0), next = 0
-  for length in 1..=max_code_bits {
-    next *= 2
-    for symbol in 0..lengths.size {
-      if lengths[symbol] == length {
-        codes[symbol] = reversed(next, length)
-        next += 1
-      }
+    while edges != 0 {
+      start = at + masks.first_set_bit(edges)
+      edges = masks.clear_first_set_bit(edges)
+      if edges == 0 { break }
+      done.replace(edit bytes, start, at + masks.first_set_bit(edges) + min_run - 1)
+      edges = masks.clear_first_set_bit(edges)
     }
+
+    in_run = fours >> (block - 1)
   }
 
-  codes
+  done.keep(edit bytes, bytes.size)
+  done
 }
 
-fn put_header(edit out: low_bits.Writer, lengths: [Int]) {
-  out.put(0b100, 3)  // This block isn't the last, and has its own codes.
-  out.put(symbol_count - 257, 5)
-  out.put(2 - 1, 5)  // A complete code needs two distances, though only the first is used.
-  out.put(19 - 4, 4)
+fn count_symbols(tokens: [u8], runs: [Run]) -> List<Int> {
+  // Neighbors count in different tables, so that equal ones don't wait for each other.
+  var tables = [[0; 256 + 8]; 4], counts = List.filled(symbol_count, 0)
+  whole = tokens.size - tokens.size % 16
+  for at in 0..whole by 16 {
+    for k in 0..16 { tables[k % 4][tokens[at + k]] += 1 }
+  }
+
+  for token in tokens[whole..] { counts[token] += 1 }
+  for table in tables {
+    for symbol in 0..256 { counts[symbol] += table[symbol] }
+  }
+
+  for run in runs { counts[run.token.symbol] += 1 }
+  counts[0] -= 2 * runs.size
+  counts[end_of_block] = 1
+  counts
+}
+
+// Where the next bits go: after `count` bits of the byte at `at`, which are `bits`.
+data Cursor { at: Size, bits: u64 = 0, count: Int where 0 <= it < 8 = 0 }
+
+// It needs room for 9 bytes.
+inline fn Cursor.put(edit self, edit out: [u8], bits: u64, length: Int) {
+  require 0 <= length <= 60
+
+  // What's shifted out of this word is the start of the next.
+  (word, count) = (@bits | (bits <<% @count), @count + length)
+  out.store_le64(@at, word)
+  if count < 64 {
+    @bits = word >> (count & 56)
+  } else {
+    hint.cold_path()
+    @bits = bits >> (64 - @count)
+    out[@at + 8] = u8(@bits)
+  }
+
+  (@at, @count) = (@at + (count >> 3), count & 7)
+}
+
+inline fn Cursor.put_code(edit self, edit out: [u8], code: Code) {
+  @put(edit out, code.bits, code.length)
+}
+
+const header_bits = 3 + 5 + 5 + 4 + 19 * 3 + (symbol_count + 2) * 4
+
+fn Cursor.put_header(edit self, edit out: [u8], codes: [Code]) {
+  @put(edit out, 0b100, 3)  // This block isn't the last, and has its own codes.
+  @put(edit out, symbol_count - 257, 5)
+  @put(edit out, 2 - 1, 5)  // A complete code needs two distances, though only the first is used.
+  @put(edit out, 19 - 4, 4)
 
   // Each length is sent as itself, in four bits, so the three codes for repeats are left out.
   for i in 0..19 {
-    out.put(if i < 3 { 0 } else { 4 }, 3)
+    @put(edit out, if i < 3 { 0 } else { 4 }, 3)
   }
 
-  for length in lengths { out.put(reversed(length, 4), 4) }
-  for _ in 0..2 { out.put(reversed(1, 4), 4) }
+  for code in codes { @put_code(edit out, Code(code.length, 4)) }
+  for _ in 0..2 { @put_code(edit out, Code(1, 4)) }
 }
 
-// Returns whole bytes that can follow any other piece.
-pub fn compress_piece(bytes: [u8]) -> List<u8> {
-  if bytes.is_empty() { return [] }
+// The literals' codes, a byte at a time, which is how shuffles can look them up.
+data CodeTables { low: [u8; 256], high: [u8; 256], length: [u8; 256] }
 
-  tokens = tokenize(bytes)
-  var counts = List.filled(symbol_count, 0)
-  for token in tokens { counts[token.symbol] += 1 }
-  lengths = code_lengths(counts)
-  codes = canonical_codes(lengths)
-
-  var out = low_bits.Writer.new()
-  put_header(edit out, lengths)
-  for token in tokens {
-    length = lengths[token.symbol]
-    out.put(codes[token.symbol] | (Int(token.extra) << length), length + token.extra_bits)
+fn CodeTables.new(codes: [Code]) -> CodeTables {
+  var tables = CodeTables { low: [0; 256], high: [0; 256], length: [0; 256] }
+  for literal in 0..256 {
+    code = codes[literal]
+    (tables.low[literal], tables.high[literal]) = (u8.wrap(code.bits), u8(code.bits >> 8))
+    tables.length[literal] = code.length
   }
 
+  tables
+}
+
+inline fn look_up(table: [u8; 256], literals: [u8; block]) -> [u8; block] {
+  var found = [u8(0); block]
+  for first in 0..256 by block {
+    var quarter = [u8(0); block]
+    for k in 0..block { quarter[k] = table[first + k] }
+    for k in 0..block {
+      entry = quarter[literals[k] % block]
+      found[k] = if literals[k] >= u8(first) { entry } else { found[k] }
+    }
+  }
+
+  found
+}
+
+const batch_size = 16 * block
+
+// The code and its length for each token of a batch, in two bytes apiece.
+data Batch {
+  bits: [u8; 2 * batch_size] = [0; 2 * batch_size],
+  lengths: [u8; 2 * batch_size] = [0; 2 * batch_size],
+}
+
+inline fn Batch.set(edit self, at: Int, bits: u16, length: u8) {
+  @bits.store_le16(2 * at, bits)
+  @lengths.store_le16(2 * at, length)
+}
+
+// Codes every token as a literal.
+inline fn Batch.set_literals(edit self, tables: CodeTables, tokens: [u8]) {
+  require tokens.size == batch_size
+
+  for at in 0..batch_size by block {
+    var literals = [u8(0); block]
+    for k in 0..block { literals[k] = tokens[at + k] }
+    (low, high) = (look_up(tables.low, literals), look_up(tables.high, literals))
+    length = look_up(tables.length, literals)
+    for k in 0..block { @set(at + k, u16(low[k]) | (u16(high[k]) << 8), length[k]) }
+  }
+}
+
+// Adds the code that's `shift` bits up in `codes` to the end of those that have been joined.
+inline fn join(joined: (u64, u64), codes: u64, lengths: u64, shift: Int) -> (u64, u64) {
+  (bits, length) = joined
+  (bits | (((codes >> shift) & 0xffff) << length), length + ((lengths >> shift) & 15))
+}
+
+// Writes the batch's first `count` tokens, four at a time. Any after them must have a length of 0.
+inline fn Cursor.put_batch(edit self, edit out: [u8], batch: Batch, count: Int) {
+  require 0 <= count <= batch_size
+
+  var fours = [u64(0); batch_size / 4], sizes = [u8(0); batch_size / 4]
+  for i in 0..batch_size / 4 {
+    (codes, lengths) = (batch.bits.load_le64(8 * i), batch.lengths.load_le64(8 * i))
+    two = join((codes & 0xffff, lengths & 15), codes, lengths, 16)
+    (bits, length) = join(join(two, codes, lengths, 32), codes, lengths, 48)
+    (fours[i], sizes[i]) = (bits, u8(length))
+  }
+
+  for i in 0..count.ceil_div(4) { @put(edit out, fours[i], sizes[i]) }
+}
+
+simd fn Cursor.put_tokens(edit self, edit out: [u8], tokens: [u8], runs: [Run], codes: [Code]) {
+  require codes.size == symbol_count
+
+  simd512.enable()
+  tables = CodeTables(codes)
+  var cursor = self, batch = Batch {}, padded = [u8(0); batch_size], next_run = 0
+  for first in 0..tokens.size by batch_size {
+    count = min(batch_size, tokens.size - first)
+    if count < batch_size { padded[..count].copy_from(tokens[first..]) }
+    batch.set_literals(
+      tables,
+      if count < batch_size { padded[..] } else { tokens[first..first + batch_size] },
+    )
+    for at in count..batch_size { batch.set(at, 0, 0) }
+
+    while next_run < runs.size and runs[next_run].at < first + count {
+      (at, token) = (Int(runs[next_run].at) - first, runs[next_run].token)
+      if at >= 0 {
+        batch.set(at, codes[token.symbol].bits, codes[token.symbol].length)
+      }
+
+      if at == batch_size - 1 { break }  // The next batch has its extra bits.
+      batch.set(at + 1, token.extra, token.extra_bits)
+      next_run += 1
+    }
+
+    cursor.put_batch(edit out, batch, count)
+  }
+
+  self = cursor
+}
+
+// Adds whole bytes to `out` that can follow any other piece. It spoils `bytes`, which it works in.
+pub fn compress_piece(edit bytes: [u8], edit out: List<u8>) {
+  if bytes.is_empty() { return }
+
+  squeezed = squeeze(edit bytes)
+  (tokens, runs) = (bytes[..squeezed.kept], squeezed.runs[..])
+  counts = count_symbols(tokens, runs)
+  codes = huffman.codes_for(counts)
+
+  var size = header_bits + runs.sum(run => Int(run.token.extra_bits))
+  for symbol, count in counts { size += count * codes[symbol].length }
+  var cursor = Cursor { at: out.size }
+  out.grow_by(size / 8 + 16, 0)
+  cursor.put_header(edit out, codes)
+  cursor.put_tokens(edit out, tokens, runs, codes)
+  cursor.put_code(edit out, codes[end_of_block])
+
   // An empty stored block brings the stream to a whole byte.
-  out.put(0, 3)
-  out.align()
-  out.put(0xffff_0000, 32)
-  out.finish()
+  cursor.put(edit out, 0, 3)
+  cursor.put(edit out, 0, (8 - cursor.count) % 8)
+  cursor.put(edit out, 0xffff_0000, 32)
+  out.truncate(cursor.at)
 }

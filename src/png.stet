@@ -93,8 +93,11 @@ pub fn write<E>(size: Int, paint: pure fn(Int, Int) -> List<u8>, add: fn([u8]) f
   for first in 0..band_count by batch_bands {
     bands = parallel.filled_by(min(batch_bands, band_count - first), i => {
       top = (first + i) * band_rows
-      filtered = filter_band(paint(top, min(top + band_rows, size)), 3 * size)
-      (chunk("IDAT", deflate.compress_piece(filtered)), Adler.of(filtered))
+      var filtered = filter_band(paint(top, min(top + band_rows, size)), 3 * size)
+      var compressed = List<u8>()
+      band_checksum = Adler.of(filtered)
+      deflate.compress_piece(edit filtered, edit compressed)
+      (chunk("IDAT", compressed), band_checksum)
     })
 
     for (bytes, band_checksum) in bands {
