@@ -83,7 +83,7 @@ pub fn inflate(stream: [u8]) -> List<u8> {
   }
 }
 
-fn adler32(bytes: [u8]) -> Int {
+pub fn adler32(bytes: [u8]) -> Int {
   var low = 1, high = 0
   for byte in bytes {
     low = (low + byte) % 65_521
@@ -93,7 +93,7 @@ fn adler32(bytes: [u8]) -> Int {
   high * 65_536 + low
 }
 
-fn paeth(left: Int, above: Int, corner: Int) -> Int {
+pub fn paeth(left: Int, above: Int, corner: Int) -> Int {
   guess = left + above - corner
   [left, above, corner].min_by(neighbor => (guess - neighbor).abs()) else panic("there are three")
 }

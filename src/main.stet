@@ -3,8 +3,8 @@ import cli
 import io
 import ./grid { CellCount, Grid, Shape }
 import ./noise { OctaveCount }
+import ./output
 import ./picture { Picture }
-import ./png
 import ./terrain { Island, MapSize }
 import ./wishes { Coast, Peaks, Region, Wishes }
 
@@ -42,11 +42,7 @@ fn main() -> u8 {
     grid: options.grid.map(shape => Grid { shape, cells: options.cells else 25 }),
   }
 
-  io.save_or_print(options.out.path(), add => {
-    png.write(map.size, (top, bottom) => map.paint(top, bottom), add)
-  }) catch e {
-    return io.report(1, "island: {e}")
-  }
+  output.write(map, options.out.path()) catch e { return io.report(1, "island: {e}") }
 
   0
 }

@@ -128,12 +128,19 @@ simd fn draw_grid(lines: Lines, left: Int, block: Block, edit colors: Colors) {
 }
 
 // Writes three bytes for each pixel of `colors` that's on the map.
-simd fn store_block(colors: Colors, rows: StripRows, left: Size, size: MapSize, edit strip: [u8]) {
-  require left < size, strip.size == 3 * size * rows
+simd fn store_block(
+  colors: Colors,
+  rows: StripRows,
+  left: Size,
+  size: MapSize,
+  stride: Size,
+  edit strip: [u8],
+) {
+  require left < size
 
   simd512.enable()
   for row in 0..rows {
-    at = 3 * (row * size + left)
+    at = row * stride + 3 * left
     if left + lanes <= size {
       var bytes = [u8(0); 4 * lanes], packed = [u8(0); 4 * lanes]
       for k in 0..4 * lanes { bytes[k] = u8.wrap(colors[row][k / 4] >> (8 * (k % 4))) }
@@ -154,7 +161,7 @@ simd fn Picture.find_heights(self, left: Int, top: Int, rows: StripRows, edit bl
   }
 }
 
-fn Picture.paint_strip(self, top: Int, rows: StripRows, edit strip: [u8]) {
+fn Picture.paint_strip(self, top: Int, rows: StripRows, stride: Size, edit strip: [u8]) {
   lines = @grid.map(grid => grid.lines(@size, top))
   var colors = [[Pixel(0); lanes]; strip_rows]
 
@@ -167,21 +174,23 @@ fn Picture.paint_strip(self, top: Int, rows: StripRows, edit strip: [u8]) {
     @find_heights(left + lanes, top, rows, edit blocks[east])
     shade_block(blocks[west], blocks[here], blocks[east], rows, @size, edit colors)
     if lines is some(drawn) { draw_grid(drawn, left, blocks[here], edit colors) }
-    store_block(colors, rows, left, @size, edit strip)
+    store_block(colors, rows, left, @size, stride, edit strip)
   }
 }
 
-// Returns the red, green and blue of each pixel in the rows top..bottom.
-pub fn Picture.paint(self, top: Int, bottom: Int) -> List<u8> {
+// Puts the red, green and blue of each pixel in the rows top..bottom in `out`. Each row starts
+// `stride` bytes after the one before.
+pub fn Picture.paint_into(self, top: Int, bottom: Int, stride: Size, edit out: [u8]) {
   require 0 <= top < bottom <= @size
 
-  row_bytes = 3 * @size
-  var pixels = List.filled(row_bytes * (bottom - top), u8(0))
   for first in top..bottom by strip_rows {
-    rows = min(strip_rows, bottom - first)
-    at = row_bytes * (first - top)
-    @paint_strip(first, rows, edit pixels[at..at + row_bytes * rows])
+    @paint_strip(first, min(strip_rows, bottom - first), stride, edit out[(first - top) * stride..])
   }
+}
 
+// Returns those rows by themselves.
+pub fn Picture.paint(self, top: Int, bottom: Int) -> List<u8> {
+  var pixels = List.filled(3 * @size * (bottom - top), u8(0))
+  @paint_into(top, bottom, 3 * @size, edit pixels)
   pixels
 }

@@ -1,111 +1,126 @@
-// Writes a square RGB picture as a PNG. Bands of rows are painted and compressed on all cores, a
-// batch at a time, so the whole picture is never in memory.
+// Writes a square RGB picture as a PNG. Each band of rows is painted, filtered and compressed by
+// itself, in one buffer, so bands can be made side by side and the whole picture is never in
+// memory.
 import crc
 import parallel
+import cpu/simd512
+import ./adler { Adler }
 import ./deflate
 
-// These don't depend on the machine, so neither do the file's bytes.
+// This doesn't depend on the machine, so neither do the file's bytes.
 const band_rows = 32
+
 const batch_bands = 32
 
 const signature: [u8; 8] = [0x89, 'P', 'N', 'G', '\r', '\n', 0x1a, '\n']
 const zlib_header: [u8; 2] = [0x78, 0x01]
 const sub_filter: u8 = 1
 const paeth_filter: u8 = 4
-const adler_modulus = 65_521
 
-// The Adler-32 checksum of `size` bytes.
-data Adler { low: Int = 1, high: Int = 0, size: Int = 0 }
+// Returns a chunk to add the body to, with room for its size.
+fn start_chunk(kind: Str) -> List<u8> { concat([[u8(0); 4], kind]) }
 
-fn Adler.of(bytes: [u8]) -> Adler {
-  var low = 1, high = 0
-  for part in bytes.chunks(1 << 16) {
-    for byte in part {
-      low += byte
-      high += low
+fn finish_chunk(take bytes: List<u8>) -> List<u8> {
+  bytes.store_be32(0, u32(bytes.size - 8))
+  bytes.put_be32(crc.crc32(0, bytes[4..]))
+  bytes
+}
+
+fn chunk(kind: Str, body: [u8]) -> List<u8> { finish_chunk(concat([start_chunk(kind), body])) }
+
+// Returns whichever neighbor is nearest to left + above - corner. This way of finding it needs no
+// more than a byte for any step.
+inline fn paeth(left: u8, above: u8, corner: u8) -> u8 {
+  (low, high) = (min(left, above), max(left, above))
+  (to_low, to_high) = (high.saturating_sub(corner), corner.saturating_sub(low))
+  nearer = if to_high <= to_low.saturating_sub(to_high) { high } else { corner }
+  if to_low <= to_high.saturating_sub(to_low) { low } else { nearer }
+}
+
+const block = 64  // the bytes in a vector
+
+// It goes from right to left, so that a pixel's neighbor hasn't been changed yet.
+simd fn subtract_paeth(above: [u8], edit row: [u8]) {
+  require row.size >= 3, above.size == row.size
+
+  simd512.enable()
+  var end = row.size
+  while end >= block + 3 {
+    at = end - block
+    var rest = [u8(0); block]
+    for k in 0..block {
+      rest[k] = row[at + k] -% paeth(row[at + k - 3], above[at + k], above[at + k - 3])
     }
 
-    (low, high) = (low % adler_modulus, high % adler_modulus)
+    for k in 0..block { row[at + k] = rest[k] }
+    end = at
   }
 
-  Adler { low, high, size: bytes.size }
+  for i in reverse 3..end { row[i] = row[i] -% paeth(row[i - 3], above[i], above[i - 3]) }
+  for i in 0..3 { row[i] = row[i] -% above[i] }
 }
 
-// Returns the checksum of these bytes followed by `next`'s.
-fn Adler.followed_by(self, next: Adler) -> Adler {
-  Adler {
-    low: (@low + next.low - 1).floor_mod(adler_modulus),
-    high: (@high + next.high + (@low - 1) * next.size).floor_mod(adler_modulus),
-    size: @size + next.size,
-  }
-}
+// Filters each line in place, and puts the filter's number in its first byte. The first line can't
+// refer to the band above.
+simd fn filter_band(edit band: [u8], line: Size) {
+  require line >= 4, band.size >= line
 
-fn Adler.bytes(self) -> [u8; 4] { u32(@high * 65_536 + @low).be_bytes() }
-
-fn chunk(kind: Str, body: [u8]) -> List<u8> {
-  checksum = crc.crc32(crc.crc32(0, kind), body)
-  concat([u32(body.size).be_bytes(), kind, body, checksum.be_bytes()])
-}
-
-// Returns whichever neighbor is nearest to left + above - corner.
-inline fn paeth(left: u8, above: u8, corner: u8) -> u8 {
-  (across, down) = (i16(above) - i16(corner), i16(left) - i16(corner))
-  (to_left, to_above, to_corner) = (across.abs(), down.abs(), (across + down).abs())
-  nearer = if to_above <= to_corner { above } else { corner }
-  if to_left <= min(to_above, to_corner) { left } else { nearer }
-}
-
-simd fn subtract_paeth(above: [u8], row: [u8], edit out: [u8]) {
-  require row.size >= 3, above.size == row.size, out.size == row.size
-
-  for i in 0..3 { out[i] = row[i] -% above[i] }
-  for i in 3..row.size { out[i] = row[i] -% paeth(row[i - 3], above[i], above[i - 3]) }
-}
-
-// Returns each row after its filter's number. The first row can't refer to the band above.
-fn filter_band(pixels: [u8], row_bytes: Int) -> List<u8> {
-  var out = List<u8>()
-  out.push(sub_filter)
-  out.extend(pixels[..3])
-  for i in 3..row_bytes { out.push(pixels[i] -% pixels[i - 3]) }
-
-  for at in row_bytes..pixels.size by row_bytes {
-    out.push(paeth_filter)
-    start = out.size
-    out.grow_by(row_bytes, 0)
-    subtract_paeth(pixels[at - row_bytes..at], pixels[at..at + row_bytes], edit out[start..])
+  for at in reverse line..band.size by line {
+    band[at] = paeth_filter
+    band.edit_split(
+      at,
+      (before, after) => subtract_paeth(before[at - line + 1..], edit after[1..line]),
+    )
   }
 
-  out
+  band[0] = sub_filter
+  for i in reverse 4..line { band[i] = band[i] -% band[i - 3] }
 }
 
-// `paint(top, bottom)` returns the red, green and blue of each pixel in the rows top..bottom.
-pub fn write<E>(size: Int, paint: pure fn(Int, Int) -> List<u8>, add: fn([u8]) fails E) {
+// A band's chunk of the file, and the checksum of what was compressed into it.
+pub data Piece { chunk: List<u8>, checksum: Adler }
+
+pub fn band_count(size: Int) -> Int { size.ceil_div(band_rows) }
+
+// `paint(top, bottom, stride, edit out)` puts the red, green and blue of each pixel in the rows
+// top..bottom in `out`. Each row starts `stride` bytes after the one before.
+pub fn piece(size: Int, number: Int, paint: pure fn(Int, Int, Size, edit [u8])) -> Piece {
+  (top, line) = (number * band_rows, 1 + 3 * size)
+  bottom = min(top + band_rows, size)
+  var band = List.filled((bottom - top) * line, u8(0))
+  paint(top, bottom, line, edit band[1..])
+  filter_band(edit band, line)
+  checksum = Adler.of(band)
+  var bytes = start_chunk("IDAT")
+  deflate.compress_piece(edit band, edit bytes)
+  Piece { chunk: finish_chunk(bytes), checksum }
+}
+
+// What comes before the pieces.
+pub fn file_start(size: Int) -> List<u8> {
+  side = u32(size).be_bytes()
+  header = concat([side, side, [u8(8), 2, 0, 0, 0]])  // 8-bit RGB, not interlaced
+  concat([signature, chunk("IHDR", header), chunk("IDAT", zlib_header)])
+}
+
+// What comes after pieces whose checksums join into this one.
+pub fn file_end(checksum: Adler) -> List<u8> {
+  concat([chunk("IDAT", concat([deflate.last_block, checksum.bytes()])), chunk("IEND", "")])
+}
+
+// Passes a whole file to `add`, making a batch of pieces at a time on all cores.
+pub fn write<E>(size: Int, paint: pure fn(Int, Int, Size, edit [u8]), add: fn([u8]) fails E) {
   require size >= 1
 
-  side = u32(size).be_bytes()
-  add(signature)
-  add(chunk("IHDR", concat([side, side, [u8(8), 2, 0, 0, 0]])))  // 8-bit RGB, not interlaced
-  add(chunk("IDAT", zlib_header))
-
+  add(file_start(size))
   var checksum = Adler {}
-  band_count = size.ceil_div(band_rows)
-  for first in 0..band_count by batch_bands {
-    bands = parallel.filled_by(min(batch_bands, band_count - first), i => {
-      top = (first + i) * band_rows
-      var filtered = filter_band(paint(top, min(top + band_rows, size)), 3 * size)
-      var compressed = List<u8>()
-      band_checksum = Adler.of(filtered)
-      deflate.compress_piece(edit filtered, edit compressed)
-      (chunk("IDAT", compressed), band_checksum)
-    })
-
-    for (bytes, band_checksum) in bands {
-      add(bytes)
-      checksum = checksum.followed_by(band_checksum)
+  for first in 0..band_count(size) by batch_bands {
+    count = min(batch_bands, band_count(size) - first)
+    for made in parallel.filled_by(count, i => piece(size, first + i, paint)) {
+      add(made.chunk)
+      checksum = checksum.followed_by(made.checksum)
     }
   }
 
-  add(chunk("IDAT", concat([deflate.last_block, checksum.bytes()])))
-  add(chunk("IEND", ""))
+  add(file_end(checksum))
 }

@@ -12,16 +12,22 @@ test "a picture reads back as it was painted" (size: Side, seed: u64, has_few_sh
 
   write(
     size,
-    (top, bottom) => copy pixels[3 * size * top..3 * size * bottom],
+    (top, bottom, stride, edit out) => {
+      for row in top..bottom {
+        at = (row - top) * stride
+        out[at..at + 3 * size].copy_from(pixels.chunk(row, 3 * size))
+      }
+    },
     bytes => { file.extend(bytes) },
   )
 
   expect read_png(file) == Picture { size, pixels }
 }
 
-test "checksums join as their bytes do" (first: List<u8>, second: List<u8>) {
-  expect Adler.of(first).followed_by(Adler.of(second)) == Adler.of(first + second)
+test "the predictor is the format's" (left: u8, above: u8) {
+  for corner in 0..256 {
+    expect paeth(left, above, u8(corner)) == decoding.paeth(left, above, corner)
+  }
 }
 
-expect Adler.of("Wikipedia").bytes() == [0x11, 0xe6, 0x03, 0x98]
 expect chunk("IEND", "") == [0, 0, 0, 0, 'I', 'E', 'N', 'D', 0xae, 0x42, 0x60, 0x82]

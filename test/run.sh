@@ -15,3 +15,19 @@ first=$!
 "$PROGRAM" other --size 300 -o shared.png
 wait "$first"
 cmp -s shared.png map.png || cmp shared.png other.png
+
+# A link stays a link, and what isn't a plain file is written where it is.
+ln -s linked.png link.png
+"$PROGRAM" skull --size 300 -o link.png
+test -L link.png
+cmp linked.png map.png
+"$PROGRAM" skull --size 300 -o /dev/null
+"$PROGRAM" skull --size 300 -o /dev/stdout | cmp - map.png
+mkfifo pipe
+"$PROGRAM" skull --size 300 -o pipe &
+cmp pipe map.png
+wait $!
+
+# A pipe gets a larger map in several batches.
+"$PROGRAM" skull --size 1100 -o large.png
+"$PROGRAM" skull --size 1100 -o - | cmp - large.png
