@@ -354,3 +354,27 @@ pub simd fn Layers.ridged(self, tile: Tile) -> Field {
 
   sums
 }
+
+// An octave's noise is within 1 of 0, and its second derivative along any line is within this,
+// whatever its gradients are. The true peak is 12.56.
+const max_curvature: F32 = 13.0
+
+// Anywhere in a rectangle, rolling noise is within `slack` of the range that `coarse` has at the
+// rectangle's four corners.
+pub data Outline { coarse: Layers, slack: F32 }
+
+// A curve strays from its chord by at most its curvature times an eighth of the chord's square.
+// Once that's more than an octave's whole height, the corners say nothing about it, or the finer
+// ones.
+pub fn Layers.outline(self, width: F32, height: F32) -> Outline {
+  var coarse = List<Octave>(), slack = F32(0)
+  for octave in @octaves {
+    scale_squared = octave.cosine * octave.cosine + octave.sine * octave.sine
+    rounding = 0.00001 * (1.0 + scale_squared.sqrt())
+    stray = max_curvature * scale_squared * (width * width + height * height) / 8.0 + rounding
+    if stray < 1.0 { coarse.push(octave) }
+    slack += octave.weight * min(stray, 1.0)
+  }
+
+  Outline { coarse: Layers(coarse), slack }
+}

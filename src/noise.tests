@@ -58,3 +58,52 @@ test "noise goes as far below 0 as above, and stays within 1" (key: u32) {
   expect 240 < values.count(value => value > 0.1) < 720
   expect 240 < values.count(value => value < -0.1) < 720
 }
+
+// The noise is a sum of eight terms, each of which is a part of a gradient times one of these.
+fn term(part: Int, dx: F32, dy: F32) -> F32 {
+  blend_corners(dx, dy, other => if other == part { 1.0 } else { 0.0 })
+}
+
+// The worst gradients give every term the same sign. A cell is the same in each of its quarters.
+test "no gradients make noise higher or more curved than an outline allows for" {
+  var most = F32(0)
+  for i in 0..26 * 26 {
+    (x, y) = (F32(i % 26) / 50.0, F32(i / 26) / 50.0)
+    expect List.filled_by(8, part => term(part, x, y).abs()).sum() <= 1.0
+    for turn in 0..12 {
+      angle = F32(15 * turn).to_radians()
+      (dx, dy) = (0.01 * angle.cos(), 0.01 * angle.sin())
+      bends = List.filled_by(
+        8,
+        part => (
+          term(part, x - dx, y - dy) - 2.0 * term(part, x, y) + term(part, x + dx, y + dy)
+        ).abs(),
+      )
+      most = max(most, bends.sum() / 0.0001)
+    }
+  }
+
+  expect 12.4 < most < 0.98 * max_curvature
+}
+
+test "noise stays within its outline" (
+  seed: u64,
+  count: OctaveCount,
+  corner: (i16, i16),
+  closeness: u8,
+) {
+  layers = Layers(octaves(seed, count, 4.4, 0.61))
+  gap = F32(1).ldexp(-6 - Int(closeness % 18))
+  tile = Tile {
+    xs: arrays.filled_by(k => coordinate(corner.0) + gap * F32(k)),
+    ys: arrays.filled_by(row => coordinate(corner.1) + gap * F32(row)),
+    rows: 17,
+  }
+
+  outline = layers.outline(15.0 * gap, 16.0 * gap)
+  coarse = outline.coarse.rolling(tile)
+  corners = [coarse[0][0], coarse[0][15], coarse[16][0], coarse[16][15]].sorted_by(value => value)
+  for row in layers.rolling(tile) {
+    expect row.all(value => corners[0] - outline.slack <= value <= corners[3] + outline.slack)
+  }
+}

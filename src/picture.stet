@@ -4,9 +4,9 @@ import masks
 import cpu/simd
 import cpu/simd512
 import ./grid { Grid, Lines, strip_rows }
-import ./noise { Lanes, lanes, larger, smaller, tile_rows, zeros }
+import ./noise { Lanes, lanes, larger, smaller, zeros }
 import ./palette { Color, Pixel }
-import ./terrain { Island, MapSize, sea_floor }
+import ./terrain { Block, Island, MapSize, sea_block, sea_floor }
 
 pub data Picture { island: Island, size: MapSize, grid: Grid? = none }
 
@@ -80,10 +80,7 @@ inline fn Ground.shade(self, size: MapSize) -> Pixels {
   pixels
 }
 
-// The heights of 16 columns of a strip, with a row more above and below it for the slopes.
-type Block = [Lanes; strip_rows + 2]
-
-// The colors of those columns.
+// The colors of 16 columns of a strip. Their Block has a row more above and below, for the slopes.
 type Colors = [Pixels; strip_rows]
 
 type StripRows = Int where 1 <= it <= strip_rows
@@ -153,28 +150,26 @@ simd fn store_block(
   }
 }
 
-simd fn Picture.find_heights(self, left: Int, top: Int, rows: StripRows, edit block: Block) {
-  simd512.enable()
-  for first in 0..rows + 2 by tile_rows {
-    heights = @island.tile_heights(@size, left, top - 1 + first, min(tile_rows, rows + 2 - first))
-    for row in 0..tile_rows { block[first + row] = heights[row] }
-  }
-}
+const sea_colors: Colors = [[palette.open_sea.pixel(); lanes]; strip_rows]
 
-fn Picture.paint_strip(self, top: Int, rows: StripRows, stride: Size, edit strip: [u8]) {
+fn Picture.paint_strip(self, top: Int, rows: StripRows, stride: Size, edit out: [u8]) {
+  strip = @island.strip(@size, top - 1, rows + 2)
   lines = @grid.map(grid => grid.lines(@size, top))
-  var colors = [[Pixel(0); lanes]; strip_rows]
 
-  // These take turns to be the block that's painted and its two neighbors. Past the map's edge,
-  // there's open sea.
-  var blocks = [[[sea_floor; lanes]; strip_rows + 2]; 3]
-  @find_heights(0, top, rows, edit blocks[0])
+  // These take turns to be the block that's painted and its two neighbors.
+  var blocks = [sea_block; 3], colors = sea_colors
+  strip.find_heights(0, edit blocks[0])
   for number in 0..@size.ceil_div(lanes) {
     (left, west, here, east) = (number * lanes, (number + 2) % 3, number % 3, (number + 1) % 3)
-    @find_heights(left + lanes, top, rows, edit blocks[east])
-    shade_block(blocks[west], blocks[here], blocks[east], rows, @size, edit colors)
+    strip.find_heights(number + 1, edit blocks[east])
+    if strip.is_open_sea(number) {
+      colors = sea_colors
+    } else {
+      shade_block(blocks[west], blocks[here], blocks[east], rows, @size, edit colors)
+    }
+
     if lines is some(drawn) { draw_grid(drawn, left, blocks[here], edit colors) }
-    store_block(colors, rows, left, @size, stride, edit strip)
+    store_block(colors, rows, left, @size, stride, edit out)
   }
 }
 

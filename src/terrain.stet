@@ -8,7 +8,7 @@ import masks
 import splitmix
 import cpu/simd512
 import ./noise {
-  Field, Layers, OctaveCount, RowCount, Tile, lanes, larger, smaller, tile_rows, zeros,
+  Field, Lanes, Layers, OctaveCount, RowCount, Tile, lanes, larger, smaller, tile_rows, zeros,
 }
 import ./wishes { Region, Wishes }
 
@@ -23,6 +23,13 @@ const rim: F32 = 0.97
 const fade_width: F32 = 0.14
 
 const drift_distance: F32 = 0.8
+
+// The mountain range: how far its heart is from the map's middle, how far it reaches from there,
+// how far it drifts, and how much it lifts the land.
+const range_offset: F32 = 0.34
+const range_radius: F32 = 0.62
+const range_drift: F32 = 0.2
+const range_lift: F32 = 0.6
 
 // All that the heights depend on.
 pub data Island {
@@ -69,12 +76,10 @@ inline fn dome(x: F32, y: F32, bent_x: F32, bent_y: F32) -> F32 {
 // The mountains lie in an oval that runs along their side of the island, or in a circle if they're
 // in the center. This is the square of a point's distance from its heart, as the oval measures it.
 inline fn range_distance_squared(toward_x: F32, toward_y: F32, x: F32, y: F32) -> F32 {
-  (dx, dy) = (x - 0.34 * toward_x, y - 0.34 * toward_y)
+  (dx, dy) = (x - range_offset * toward_x, y - range_offset * toward_y)
   outward = dx * toward_x + dy * toward_y
   dx * dx + dy * dy + 1.2 * (outward * outward)
 }
-
-const range_radius: F32 = 0.62
 
 // It's 1 at the heart of the mountains, and falls to 0 around them.
 inline fn range_share(distance_squared: F32) -> F32 {
@@ -110,13 +115,15 @@ pub spec fn is_border(index: Int, size: Int) -> Bool {
 // A tile may hang over the map's edge.
 pub type Corner = Int where -(1 << 25) <= it <= 1 << 25
 
-// Where each of n columns or rows lies. The map's first is at -1, and its last is at 1. Those
-// beyond them lie there too.
-inline fn positions<n>(first: Corner, size: MapSize) -> [F32; n] {
+type Step = Int where 1 <= it <= tile_rows
+
+// Where each of n columns or rows lies, `step` apart. The map's first is at -1, and its last is at
+// 1. Those beyond them lie there too.
+inline fn positions<n>(first: Corner, step: Step, size: MapSize) -> [F32; n] {
   var at = [F32(0); n]
   (start, last) = (i32(first), i32(size - 1))
   for k in 0..n {
-    at[k] = F32(2 * min(max(start + i32(k), 0), last) - last) / F32(last)
+    at[k] = F32(2 * min(max(start + i32(step * k), 0), last) - last) / F32(last)
   }
 
   at
@@ -135,7 +142,7 @@ pub simd fn Island.tile_heights(
   }
 
   simd512.enable()
-  tile = Tile { xs: positions(left, size), ys: positions(top, size), rows }
+  tile = Tile { xs: positions(left, 1, size), ys: positions(top, 1, size), rows }
   (drift_xs, drift_ys, relief) =
     (@drift_x.rolling(tile), @drift_y.rolling(tile), @land.rolling(tile))
   (toward_x, toward_y) = (@mountains.x, @mountains.y)
@@ -148,8 +155,12 @@ pub simd fn Island.tile_heights(
     var distances = zeros, range = zeros, inland = zeros
     for k in 0..lanes {
       (x, drift_x, drift_y) = (tile.xs[k], drift_xs[row][k], drift_ys[row][k])
-      distances[k] =
-        range_distance_squared(toward_x, toward_y, x + 0.2 * drift_x, y + 0.2 * drift_y)
+      distances[k] = range_distance_squared(
+        toward_x,
+        toward_y,
+        x + range_drift * drift_x,
+        y + range_drift * drift_y,
+      )
       inland[k] = dome(x, y, x + drift_distance * drift_x, y + drift_distance * drift_y)
         + @roughness * relief[row][k]
     }
@@ -159,7 +170,7 @@ pub simd fn Island.tile_heights(
     if masks.bitmask_x16(k => distances[k] < 1.01 * range_radius * range_radius) != 0 {
       for k in 0..lanes {
         range[k] = range_share(distances[k])
-        inland[k] += 0.6 * range[k]
+        inland[k] += range_lift * range[k]
       }
     }
 
@@ -183,15 +194,122 @@ pub simd fn Island.tile_heights(
   heights
 }
 
+data Bounds { low: F32, high: F32 }
+
+// The bounds of some noise over tile k of a row of tiles, from its values at their corners.
+inline fn bounds(corners: Field, row: Int, k: Int, slack: F32) -> Bounds {
+  next = (k + 1) % lanes
+  (a, b, c, d) = (corners[row][k], corners[row][next], corners[row + 1][k], corners[row + 1][next])
+  Bounds {
+    low: smaller(smaller(a, b), smaller(c, d)) - slack,
+    high: larger(larger(a, b), larger(c, d)) + slack,
+  }
+}
+
+inline fn Bounds.pushed(self, distance: F32, drift: Bounds) -> Bounds {
+  Bounds { low: @low + distance * drift.low, high: @high + distance * drift.high }
+}
+
+// How near to `at` a number within the bounds can be.
+inline fn Bounds.distance(self, at: F32) -> F32 { larger(larger(@low - at, at - @high), 0.0) }
+
+// This is far more than rounding can add to `inland`.
+const survey_margin: F32 = 0.001
+
+// Says which tiles are sure to be open sea throughout, in two rows of them from `top` on. It takes
+// the noise at their corners only, and gives each part of `inland` the most that it could be.
+// That's about a third of the map, whose heights then needn't be worked out.
+simd fn Island.find_open_sea(self, size: MapSize, top: Corner) -> List<[Bool; 2]> {
+  simd512.enable()
+  pixel = 2.0 / F32(size - 1)
+  (width, height) = (F32(lanes) * pixel, F32(tile_rows) * pixel)
+  (drift_x, drift_y) = (@drift_x.outline(width, height), @drift_y.outline(width, height))
+  land = @land.outline(width, height)
+  (heart_x, heart_y) = (range_offset * @mountains.x, range_offset * @mountains.y)
+
+  // A row of 16 corners has 15 tiles between them.
+  var is_open = List.filled(size.ceil_div(lanes), [false; 2])
+  for first in 0..is_open.size by lanes - 1 {
+    corners = Tile {
+      xs: positions(first * lanes, lanes, size),
+      ys: positions(top, tile_rows, size),
+      rows: 3,
+    }
+
+    (drift_xs, drift_ys) = (drift_x.coarse.rolling(corners), drift_y.coarse.rolling(corners))
+    relief = land.coarse.rolling(corners)
+    for row in 0..2 {
+      y = Bounds { low: corners.ys[row], high: corners.ys[row + 1] }
+      var most = zeros
+      for k in 0..lanes {
+        x = Bounds { low: corners.xs[k], high: corners.xs[(k + 1) % lanes] }
+        (push_x, push_y) =
+          (bounds(drift_xs, row, k, drift_x.slack), bounds(drift_ys, row, k, drift_y.slack))
+        bent_x = x.pushed(drift_distance, push_x).distance(0.0)
+        bent_y = y.pushed(drift_distance, push_y).distance(0.0)
+        dx = x.pushed(range_drift, push_x).distance(heart_x)
+        dy = y.pushed(range_drift, push_y).distance(heart_y)
+        most[k] = dome(x.distance(0.0), y.distance(0.0), bent_x, bent_y)
+          + @roughness * bounds(relief, row, k, land.slack).high
+          + range_lift * range_share(dx * dx + dy * dy)
+      }
+
+      for k in 0..min(lanes - 1, is_open.size - first) {
+        is_open[first + k][row] = most[k] + survey_margin < sea_floor
+      }
+    }
+  }
+
+  is_open
+}
+
+// The heights of 16 columns, in two tiles.
+pub type Block = [Lanes; 2 * tile_rows]
+
+pub const sea_block: Block = [[sea_floor; lanes]; 2 * tile_rows]
+
+// Up to 34 rows of a map, from `top` on, in blocks from west to east.
+pub type Strip {
+  island: read Island,
+  size: MapSize,
+  top: Corner,
+  rows: Int where 1 <= it <= 2 * tile_rows,
+  is_open: List<[Bool; 2]>,
+}
+
+pub fn Island.strip(self, size: MapSize, top: Corner, rows: Int) -> Strip {
+  Strip { island: self, size, top, rows, is_open: @find_open_sea(size, top) }
+}
+
+// Whether a block is sure to be open sea throughout. Those past the map's edges are.
+pub fn Strip.is_open_sea(self, number: Int) -> Bool {
+  (@is_open.get(number) else [true; 2]) == [true; 2]
+}
+
+pub simd fn Strip.find_heights(self, number: Int, edit block: Block) {
+  simd512.enable()
+  is_open = @is_open.get(number) else [true; 2]
+  for half in 0..2 {
+    rows = min(tile_rows, @rows - half * tile_rows)
+    if is_open[half] or rows < 1 {
+      for row in 0..tile_rows { block[half * tile_rows + row] = [sea_floor; lanes] }
+    } else {
+      heights = @island.tile_heights(@size, number * lanes, @top + half * tile_rows, rows)
+      for row in 0..tile_rows { block[half * tile_rows + row] = heights[row] }
+    }
+  }
+}
+
 // Returns the heights of the rows top..bottom, each from west to east.
 pub fn Island.heights(self, size: MapSize, top: Corner, bottom: Corner) -> List<List<F32>> {
-  var heights = List.filled(bottom - top, List<F32>())
-  for first in top..bottom by tile_rows {
-    rows = min(tile_rows, bottom - first)
+  var heights = List.filled(bottom - top, List<F32>()), block = sea_block
+  for first in top..bottom by 2 * tile_rows {
+    rows = min(2 * tile_rows, bottom - first)
+    strip = @strip(size, first, rows)
     for left in 0..size by lanes {
-      tile = @tile_heights(size, left, first, rows)
+      strip.find_heights(left / lanes, edit block)
       for row in 0..rows {
-        heights[first - top + row].extend(tile[row][..min(lanes, size - left)])
+        heights[first - top + row].extend(block[row][..min(lanes, size - left)])
       }
     }
   }

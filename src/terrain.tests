@@ -40,6 +40,32 @@ test "a tile of a map of any size has exactly the plain version's heights" (
   }
 }
 
+// The tiles next to those that are left out are the ones that the survey was least sure of.
+test "the tiles that are taken for open sea are open sea" (
+  seed: Text,
+  octaves: OctaveCount,
+  wished: Wishes,
+) {
+  island = Island(seed, octaves, wished)
+  size = 200 + Sim.below(1 << (7 + Sim.below(7)))
+  top = Sim.below(size) - 1
+  is_open = island.find_open_sea(size, top)
+  for half in 0..2 {
+    for number in 1..is_open.size - 1 {
+      if is_open[number][half] and not (is_open[number - 1][half] and is_open[number + 1][half]) {
+        heights = island.tile_heights(size, number * lanes, top + half * tile_rows, tile_rows)
+        expect heights == [[sea_floor; lanes]; tile_rows]
+      }
+    }
+  }
+}
+
+test "over a quarter of an ordinary map is known to be open sea" {
+  island = Island("skull", 8)
+  tiles = List.filled_by(10, i => island.find_open_sea(2000, 85 + 200 * i)).flatten()
+  expect 4 * tiles.count(is_open => is_open[0]) > tiles.size
+}
+
 // A map of 2n - 1 pixels has a pixel at each place that a map of n does.
 test "a larger map shows the same island" (seed: Text, wished: Wishes, size: SmallSize) {
   island = Island(seed, 4, wished)

@@ -9,6 +9,8 @@ import /src/plain_picture
 import /src/terrain { Island, MapSize }
 import /src/wishes { Wishes }
 
+const block_rows = 2 * tile_rows
+
 fn is_exact(
   seed: Str,
   octaves: OctaveCount,
@@ -19,8 +21,8 @@ fn is_exact(
   island = Island(seed, octaves, wished)
   start = Clock.monotonic()
   fast = parallel
-    .filled_by(size.ceil_div(tile_rows), band => {
-      island.heights(size, band * tile_rows, min((band + 1) * tile_rows, size))
+    .filled_by(size.ceil_div(block_rows), band => {
+      island.heights(size, band * block_rows, min((band + 1) * block_rows, size))
     })
     .flatten()
 
