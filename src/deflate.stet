@@ -6,6 +6,7 @@ import hint
 import masks
 import cpu/simd512
 import ./huffman { Code }
+import ./tally
 
 // The empty block that ends a stream of pieces.
 pub const last_block: [u8; 5] = [1, 0, 0, 0xff, 0xff]
@@ -116,18 +117,8 @@ simd fn squeeze(edit bytes: [u8]) -> Squeeze {
 }
 
 fn count_symbols(tokens: [u8], runs: [Run]) -> List<Int> {
-  // Neighbors count in different tables, so that equal ones don't wait for each other.
-  var tables = [[0; 256 + 8]; 4], counts = List.filled(symbol_count, 0)
-  whole = tokens.size - tokens.size % 16
-  for at in 0..whole by 16 {
-    for k in 0..16 { tables[k % 4][tokens[at + k]] += 1 }
-  }
-
-  for token in tokens[whole..] { counts[token] += 1 }
-  for table in tables {
-    for symbol in 0..256 { counts[symbol] += table[symbol] }
-  }
-
+  var counts = tally.count(tokens)
+  counts.grow_to(symbol_count, 0)
   for run in runs { counts[run.token.symbol] += 1 }
   counts[0] -= 2 * runs.size
   counts[end_of_block] = 1
