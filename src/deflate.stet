@@ -2,7 +2,6 @@
 // side by side. A filtered picture is mostly small numbers and runs of zeros, so this looks only
 // for runs, and leaves the rest to a Huffman code.
 import arrays
-import hint
 import masks
 import cpu/simd512
 import ./huffman { Code }
@@ -128,22 +127,13 @@ fn count_symbols(tokens: [u8], runs: [Run]) -> List<Int> {
 // Where the next bits go: after `count` bits of the byte at `at`, which are `bits`.
 data Cursor { at: Size, bits: u64 = 0, count: Int where 0 <= it < 8 = 0 }
 
-// It needs room for 9 bytes.
-inline fn Cursor.put(edit self, edit out: [u8], bits: u64, length: Int) {
-  require 0 <= length <= 60
+// It needs room for 8 bytes.
+inline fn Cursor.put(edit self, edit out: [u8], bits: u32, length: Int) {
+  require 0 <= length <= 32
 
-  // What's shifted out of this word is the start of the next.
-  (word, count) = (@bits | (bits <<% @count), @count + length)
+  (word, count) = (@bits | (u64(bits) << @count), @count + length)
   out.store_le64(@at, word)
-  if count < 64 {
-    @bits = word >> (count & 56)
-  } else {
-    hint.cold_path()
-    @bits = bits >> (64 - @count)
-    out[@at + 8] = u8(@bits)
-  }
-
-  (@at, @count) = (@at + (count >> 3), count & 7)
+  (@at, @bits, @count) = (@at + (count >> 3), word >> (count & ~7), count & 7)
 }
 
 inline fn Cursor.put_code(edit self, edit out: [u8], code: Code) {
@@ -224,22 +214,92 @@ inline fn Batch.set_literals(edit self, tables: CodeTables, tokens: [u8]) {
 // Adds the code that's `shift` bits up in `codes` to the end of those that have been joined.
 inline fn join(joined: (u64, u64), codes: u64, lengths: u64, shift: Int) -> (u64, u64) {
   (bits, length) = joined
-  (bits | (((codes >> shift) & 0xffff) << length), length + ((lengths >> shift) & 15))
+  (bits | (((codes >> shift) & 0x7fff) << length), length + ((lengths >> shift) & 15))
 }
 
-// Writes the batch's first `count` tokens, four at a time. Any after them must have a length of 0.
-inline fn Cursor.put_batch(edit self, edit out: [u8], batch: Batch, count: Int) {
-  require 0 <= count <= batch_size
+// Returns the bits of four tokens from `at` on, and how many there are.
+inline fn Batch.four(self, at: Int) -> (u64, u64) {
+  (codes, lengths) = (@bits.load_le64(2 * at), @lengths.load_le64(2 * at))
+  two = join((codes & 0x7fff, lengths & 15), codes, lengths, 16)
+  join(join(two, codes, lengths, 32), codes, lengths, 48)
+}
 
-  var fours = [u64(0); batch_size / 4], sizes = [u8(0); batch_size / 4]
-  for i in 0..batch_size / 4 {
-    (codes, lengths) = (batch.bits.load_le64(8 * i), batch.lengths.load_le64(8 * i))
-    two = join((codes & 0xffff, lengths & 15), codes, lengths, 16)
-    (bits, length) = join(join(two, codes, lengths, 32), codes, lengths, 48)
-    (fours[i], sizes[i]) = (bits, u8(length))
+// Shifts a number of two words to the left.
+inline fn shift_wide(low: u64, high: u64, shift: u64) -> (u64, u64) {
+  (low <<% shift, (high <<% shift) | ((low >> 1) >> (63 - shift)))
+}
+
+const batch_eights = batch_size / 8
+
+// Eight tokens take from 8 to 120 bits. So wherever they start in a byte, they fit in two words,
+// and the rest of that byte comes from the eight before them. That lets vectors do all of the
+// shifting.
+data Eights {
+  low: [u64; batch_eights] = [0; batch_eights],
+  high: [u64; batch_eights] = [0; batch_eights],
+  length: [u64; batch_eights] = [0; batch_eights],
+  start: [u64; batch_eights] = [0; batch_eights],                // in bits
+  byte_before: [u64; batch_eights + 1] = [0; batch_eights + 1],  // the 8 bits that come before
+}
+
+// Joins a block's tokens, from the eight that's numbered `first` on.
+inline fn Eights.join_block(edit self, batch: Batch, first: Int) {
+  var fours = [u64(0); 16], lengths = [u64(0); 16]
+  for k in 0..16 { (fours[k], lengths[k]) = batch.four(8 * first + 4 * k) }
+  var lefts = [u64(0); 8], left_lengths = [u64(0); 8]
+  var rights = [u64(0); 8], right_lengths = [u64(0); 8]
+  for k in 0..8 { (lefts[k], left_lengths[k]) = (fours[2 * k], lengths[2 * k]) }
+  for k in 0..8 {
+    (rights[k], right_lengths[k]) = (fours[2 * k + 1], lengths[2 * k + 1])
   }
 
-  for i in 0..count.ceil_div(4) { @put(edit out, fours[i], sizes[i]) }
+  for k in 0..8 {
+    (@low[first + k], @high[first + k]) = shift_wide(rights[k], 0, left_lengths[k])
+    @low[first + k] |= lefts[k]
+    @length[first + k] = left_lengths[k] + right_lengths[k]
+    tail = (rights[k] << 4) | (lefts[k] >> (left_lengths[k] - 4))
+    @byte_before[first + k + 1] = tail >> (right_lengths[k] - 4)
+  }
+}
+
+// Writes the batch's first `count` tokens. It needs room for 16 bytes more than they take.
+inline fn Cursor.put_batch(
+  edit self,
+  edit out: [u8],
+  batch: Batch,
+  count: Int,
+  edit eights: Eights,
+) {
+  require 0 <= count <= batch_size
+
+  whole = count / block * 8
+  for first in 0..whole by 8 { eights.join_block(batch, first) }
+
+  var end = u64(@count)
+  for i in 0..whole {
+    eights.start[i] = end
+    end += eights.length[i]
+  }
+
+  eights.byte_before[0] = @bits << (8 - @count)
+  for i in 0..whole {
+    shift = eights.start[i] % 8
+    (low, high) = shift_wide(eights.low[i], eights.high[i], shift)
+    (eights.low[i], eights.high[i]) = (low | (eights.byte_before[i] >> (8 - shift)), high)
+  }
+
+  edit rest = out[@at..]
+  for i in 0..whole {
+    at = Int(eights.start[i] / 8)
+    rest.store_le64(at + 8, eights.high[i])
+    rest.store_le64(at, eights.low[i])
+  }
+
+  (@at, @count) = (@at + Int(end / 8), Int(end % 8))
+  @bits = eights.byte_before[whole] >> (8 - @count)
+  for at in 8 * whole..count {
+    @put(edit out, batch.bits.load_le16(2 * at), batch.lengths[2 * at])
+  }
 }
 
 simd fn Cursor.put_tokens(edit self, edit out: [u8], tokens: [u8], runs: [Run], codes: [Code]) {
@@ -247,7 +307,8 @@ simd fn Cursor.put_tokens(edit self, edit out: [u8], tokens: [u8], runs: [Run], 
 
   simd512.enable()
   tables = CodeTables(codes)
-  var cursor = self, batch = Batch {}, padded = [u8(0); batch_size], next_run = 0
+  var cursor = self, batch = Batch {}, eights = Eights {}
+  var padded = [u8(0); batch_size], next_run = 0
   for first in 0..tokens.size by batch_size {
     count = min(batch_size, tokens.size - first)
     if count < batch_size { padded[..count].copy_from(tokens[first..]) }
@@ -255,7 +316,6 @@ simd fn Cursor.put_tokens(edit self, edit out: [u8], tokens: [u8], runs: [Run], 
       tables,
       if count < batch_size { padded[..] } else { tokens[first..first + batch_size] },
     )
-    for at in count..batch_size { batch.set(at, 0, 0) }
 
     while next_run < runs.size and runs[next_run].at < first + count {
       (at, token) = (Int(runs[next_run].at) - first, runs[next_run].token)
@@ -268,7 +328,7 @@ simd fn Cursor.put_tokens(edit self, edit out: [u8], tokens: [u8], runs: [Run], 
       next_run += 1
     }
 
-    cursor.put_batch(edit out, batch, count)
+    cursor.put_batch(edit out, batch, count, edit eights)
   }
 
   self = cursor
@@ -286,7 +346,7 @@ pub fn compress_piece(edit bytes: [u8], edit out: List<u8>) {
   var size = header_bits + runs.sum(run => Int(run.token.extra_bits))
   for symbol, count in counts { size += count * codes[symbol].length }
   var cursor = Cursor { at: out.size }
-  out.grow_by(size / 8 + 16, 0)
+  out.grow_by(size / 8 + 24, 0)
   cursor.put_header(edit out, codes)
   cursor.put_tokens(edit out, tokens, runs, codes)
   cursor.put_code(edit out, codes[end_of_block])

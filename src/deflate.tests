@@ -29,8 +29,8 @@ test "bytes whose best code would be too long read back" {
     (count, next) = (next, count + next)
   }
 
-  // These are so rare that four of their codes don't fit in one write.
-  for symbol in 100..120 { bytes.push(u8(symbol)) }
+  // These are so rare that eight of their codes take the most room that they can.
+  for symbol in 100..140 { bytes.insert(symbol, u8(symbol)) }
   expect round_trip(bytes) == bytes
   expect compress(bytes) == plain_deflate.compress_piece(bytes)
 }
