@@ -102,7 +102,13 @@ const unit: F32 = 1.0 / 2_147_483_648.0
 // cheaper in a vector than a checked conversion.
 const to_low_bits: F32 = 12_582_912.0
 
-inline fn lattice_line(whole: F32) -> u32 { (whole + to_low_bits).bits() -% 0x4b40_0000 }
+// Such a sum is never below 0. Saying so rules out NaN, which `bits` would take longer to test for.
+inline fn bits_of(sum: F32) -> u32 { larger(sum, 0.0).bits() }
+
+// Returns `whole * step`. The bits of `to_low_bits` are taken off last, along with other constants.
+inline fn lattice_line(whole: F32, step: u32) -> u32 {
+  bits_of(whole + to_low_bits) *% step -% to_low_bits.bits() *% step
+}
 
 // A lattice cell in each lane, as what its left and top sides put into a corner's hash.
 data Cells { left: [u32; lanes], top: [u32; lanes] }
@@ -110,8 +116,8 @@ data Cells { left: [u32; lanes], top: [u32; lanes] }
 inline fn cells_at(keys: [u32; lanes], columns: Lanes, rows: Lanes) -> Cells {
   var left = [u32(0); lanes], top = [u32(0); lanes]
   for k in 0..lanes {
-    left[k] = lattice_line(columns[k]) *% column_step
-    top[k] = lattice_line(rows[k]) *% row_step +% keys[k]
+    left[k] = lattice_line(columns[k], column_step)
+    top[k] = lattice_line(rows[k], row_step) +% keys[k]
   }
 
   Cells { left, top }
@@ -270,7 +276,7 @@ inline fn sample_window(
     at = turned.places(row)
     var values = zeros
     for k in 0..lanes {
-      cell = Int(at.rows[k].mul_add(window_side, at.columns[k] + origin).bits() % lanes)
+      cell = Int(bits_of(at.rows[k].mul_add(window_side, at.columns[k] + origin)) % lanes)
       values[k] = blend_corners(at.dx[k], at.dy[k], part => window[part][cell])
     }
 

@@ -2,7 +2,6 @@
 // whatever its size in pixels. Sea level is 0, and the highest peaks are near 1.
 //
 // A change to any number or sum here changes the islands that people's seeds bring back.
-import arrays
 import fnv
 import masks
 import splitmix
@@ -96,7 +95,9 @@ inline fn ground(inland: F32, crags: F32) -> F32 {
 inline fn edge_share(at: F32) -> F32 { smooth_step((rim - at.abs()) / fade_width) }
 
 inline fn lower_toward_edges(tile: Tile, edit heights: Field) {
-  (across, down) = (arrays.map(tile.xs, edge_share), arrays.map(tile.ys, edge_share))
+  var across = zeros, down = tile.ys
+  for k in 0..lanes { across[k] = edge_share(tile.xs[k]) }
+  for k in 0..2 * lanes { down[k] = edge_share(tile.ys[k]) }
   for row in 0..tile.rows {
     for k in 0..lanes {
       height = heights[row][k]
