@@ -8,7 +8,7 @@ import ./picture { Picture }
 import ./png { Piece }
 
 // How many bands may be begun and not yet written.
-const bands_ahead = 12
+const bands_ahead = 8
 
 data Band { map: Picture, number: Int }
 
@@ -18,6 +18,10 @@ Band is parallel.Step {
   Work = ()
   fn reads(self, _stage: Size, _slot: Size, _earlier: [Piece?]) -> Size? { none }
   fn writes(self, _slot: Size) -> Bool { false }
+
+  // One large step makes the threads keep little free memory, which saves a third of the program's.
+  // If all were large, cores would stand idle while a finished band waited to be written.
+  fn is_large(self) -> Bool { @number == 0 }
 
   fn run(take self, _stage: Size, take _work: ()?, take _inputs: List<Piece?>) -> (Piece, ()?) {
     piece = png.piece(@map.size, @number, (top, bottom, stride, edit out) => {
