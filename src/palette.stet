@@ -84,7 +84,7 @@ const ramps: [Pixel; 2 * land_start] = arrays.filled_by(i => {
 })
 
 pub inline fn color_of(height: F32) -> Pixel {
-  tested claim if height == sea_floor { result == open_sea.pixel() }
+  claim if height == sea_floor { result == open_sea.pixel() }
 
   step = i32((height.abs() * F32(ramp_steps)).to_int_clamped(0, ramp_steps))
   ramps[if height > 0.0 { step + land_start } else { step }]

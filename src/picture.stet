@@ -56,7 +56,7 @@ inline fn Ground.slope(self, k: Int) -> Slope {
 }
 
 inline fn Ground.shade(self, size: MapSize) -> Pixels {
-  tested claim every k in 0..lanes {
+  claim every k in 0..lanes {
     if @heights[k] == sea_floor { result[k] == palette.open_sea.pixel() }
   }
 
@@ -93,6 +93,10 @@ simd fn shade_block(
   size: MapSize,
   edit colors: Colors,
 ) {
+  claim every row in 0..rows, k in 0..lanes {
+    if block[row + 1][k] == sea_floor { colors[row][k] == palette.open_sea.pixel() }
+  }
+
   simd512.enable()
   simd.enable_gathers()
   for row in 0..rows {

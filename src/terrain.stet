@@ -94,17 +94,29 @@ inline fn ground(inland: F32, crags: F32) -> F32 {
 // How much of its height a column or a row keeps.
 inline fn edge_share(at: F32) -> F32 { smooth_step((rim - at.abs()) / fade_width) }
 
+inline fn is_past_rim(x: F32, y: F32) -> Bool { (x.abs() >= rim) | (y.abs() >= rim) }
+
 inline fn lower_toward_edges(tile: Tile, edit heights: Field) {
+  claim every row in 0..tile.rows, k in 0..lanes {
+    if is_past_rim(tile.xs[k], tile.ys[row]) { heights[row][k] == sea_floor }
+  }
+
   var across = zeros, down = tile.ys
   for k in 0..lanes { across[k] = edge_share(tile.xs[k]) }
   for k in 0..2 * lanes { down[k] = edge_share(tile.ys[k]) }
   for row in 0..tile.rows {
+    invariant every done in 0..row, k in 0..lanes {
+      if is_past_rim(tile.xs[k], tile.ys[done]) { heights[done][k] == sea_floor }
+    }
+
+    var lowered = zeros
     for k in 0..lanes {
       height = heights[row][k]
-      lowered = height - (height - sea_floor) * (1.0 - across[k] * down[row])
-      is_outside = (tile.xs[k].abs() >= rim) | (tile.ys[row].abs() >= rim)
-      heights[row][k] = if is_outside { sea_floor } else { lowered }
+      faded = height - (height - sea_floor) * (1.0 - across[k] * down[row])
+      lowered[k] = if is_past_rim(tile.xs[k], tile.ys[row]) { sea_floor } else { faded }
     }
+
+    heights[row] = lowered
   }
 }
 
@@ -121,6 +133,10 @@ type Step = Int where 1 <= it <= tile_rows
 // Where each of n columns or rows lies, `step` apart. The map's first is at -1, and its last is at
 // 1. Those beyond them lie there too.
 inline fn positions<n>(first: Corner, step: Step, size: MapSize) -> [F32; n] {
+  claim every k in 0..n {
+    if is_border(first + step * k, size) { result[k].abs() >= rim }
+  }
+
   var at = [F32(0); n]
   (start, last) = (i32(first), i32(size - 1))
   for k in 0..n {
@@ -138,7 +154,7 @@ pub simd fn Island.tile_heights(
   top: Corner,
   rows: RowCount,
 ) -> Field {
-  tested claim every row in 0..rows, k in 0..lanes {
+  claim every row in 0..rows, k in 0..lanes {
     if is_border(left + k, size) or is_border(top + row, size) { result[row][k] == sea_floor }
   }
 
@@ -287,7 +303,14 @@ pub fn Strip.is_open_sea(self, number: Int) -> Bool {
   (@is_open.get(number) else [true; 2]) == [true; 2]
 }
 
+// Sets the block's rows that are in the strip.
 pub simd fn Strip.find_heights(self, number: Int, edit block: Block) {
+  claim every row in 0..@rows, k in 0..lanes {
+    if is_border(number * lanes + k, @size) or is_border(@top + row, @size) {
+      block[row][k] == sea_floor
+    }
+  }
+
   simd512.enable()
   is_open = @is_open.get(number) else [true; 2]
   for half in 0..2 {
