@@ -187,7 +187,7 @@ pub fn Picture.paint_into(self, top: Int, bottom: Int, stride: Size, edit out: [
   }
 }
 
-// Returns those rows by themselves.
+// Returns those rows by themselves, for the tests and src/exact.
 pub fn Picture.paint(self, top: Int, bottom: Int) -> List<u8> {
   var pixels = List.filled(3 * @size * (bottom - top), u8(0))
   @paint_into(top, bottom, 3 * @size, edit pixels)

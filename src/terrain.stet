@@ -324,7 +324,7 @@ pub simd fn Strip.find_heights(self, number: Int, edit block: Block) {
   }
 }
 
-// Returns the heights of the rows top..bottom, each from west to east.
+// Returns the heights of the rows top..bottom, each from west to east, for the tests and src/exact.
 pub fn Island.heights(self, size: MapSize, top: Corner, bottom: Corner) -> List<List<F32>> {
   var heights = List.filled(bottom - top, List<F32>()), block = sea_block
   for first in top..bottom by 2 * tile_rows {
