@@ -1,7 +1,7 @@
 // A playing grid to draw over the map.
-import arrays
 import masks { Lane32 }
 import ./noise { Lanes, lanes, zeros }
+import ./tables
 
 pub type Shape = square | hex
 pub type CellCount = Int where it >= 1
@@ -73,7 +73,7 @@ pub fn Grid.lines(self, size: Int, top: Int) -> Lines {
   Lines { shape: @shape, cell, reach: 0.5 * max(F64(size) / 1000.0, 1.0) + 0.5, rows }
 }
 
-const lane_middles: [F64; lanes] = arrays.filled_by(k => F64(k) + 0.5)
+const lane_middles: [F64; lanes] = tables.filled_by(k => F64(k) + 0.5)
 
 // Calls `draw(row, covers)` with how much of each of 16 pixels from `left` on the lines cover, from
 // 0 to 1. It leaves out rows that they're sure to miss.

@@ -4,9 +4,9 @@
 // The octaves are the outer loop, so each point still adds its own in order, and gets exactly the
 // sum that plain.stet does. Neighboring points mostly have the same lattice corners around them, so
 // the corners of all but the finest octaves are hashed once for the whole tile.
-import arrays
 import splitmix
 import cpu/simd512
+import ./tables
 
 // Coordinates are F32s, which can't place a point inside the cells of any finer octave.
 pub type OctaveCount = Int where 1 <= it <= 20
@@ -251,8 +251,8 @@ inline fn sample_one_cell(
 
 // A window is 4 by 4 cells, so each of their Gradients fits in a vector, and a shuffle looks it up.
 const window_side: F32 = 4.0
-const window_columns: Lanes = arrays.filled_by(k => F32(k % 4))
-const window_rows: Lanes = arrays.filled_by(k => F32(k / 4))
+const window_columns: Lanes = tables.filled_by(k => F32(k % 4))
+const window_rows: Lanes = tables.filled_by(k => F32(k / 4))
 
 // Further out on the lattice, a cell's number in the window would be rounded.
 const max_window_reach: F32 = 500_000.0

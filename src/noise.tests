@@ -14,8 +14,8 @@ test "a tile of points gets exactly the plain version's noise" (
   layers = Layers(octaves(seed, count, 2.0, 0.55))
   gap = F32(1).ldexp(-4 - Int(closeness % 21))
   tile = Tile {
-    xs: arrays.filled_by(k => coordinate(corner.0) + gap * F32(k)),
-    ys: arrays.filled_by(row => coordinate(corner.1) + gap * F32(row)),
+    xs: tables.filled_by(k => coordinate(corner.0) + gap * F32(k)),
+    ys: tables.filled_by(row => coordinate(corner.1) + gap * F32(row)),
     rows,
   }
 
@@ -95,8 +95,8 @@ test "noise stays within its outline" (
   layers = Layers(octaves(seed, count, 4.4, 0.61))
   gap = F32(1).ldexp(-6 - Int(closeness % 18))
   tile = Tile {
-    xs: arrays.filled_by(k => coordinate(corner.0) + gap * F32(k)),
-    ys: arrays.filled_by(row => coordinate(corner.1) + gap * F32(row)),
+    xs: tables.filled_by(k => coordinate(corner.0) + gap * F32(k)),
+    ys: tables.filled_by(row => coordinate(corner.1) + gap * F32(row)),
     rows: 17,
   }
 

@@ -1,5 +1,5 @@
 // The color of each height.
-import arrays
+import ./tables
 import ./terrain { sea_floor }
 
 pub data Color { red: u8, green: u8, blue: u8 }
@@ -79,7 +79,7 @@ pub const by_height: List<Color> = ramp([
 // Both ramps in one table, so that one gather serves a row of land and water.
 const land_start = ramp_steps + 1
 
-const ramps: [Pixel; 2 * land_start] = arrays.filled_by(i => {
+const ramps: [Pixel; 2 * land_start] = tables.filled_by(i => {
   if i < land_start { by_depth[i].pixel() } else { by_height[i - land_start].pixel() }
 })
 

@@ -1,7 +1,7 @@
 // Finds the runs of equal bytes in a piece of a DEFLATE stream, and squeezes them out in place.
-import arrays
 import masks
 import cpu/simd512
+import ./tables
 
 const min_run = 4  // A run of three may be sent too, but its literals are usually shorter.
 const max_run = 258
@@ -24,7 +24,7 @@ fn run_token(length: Int) -> RunToken {
 }
 
 const run_tokens: [RunToken; max_run + 1] =
-  arrays.filled_by(length => run_token(max(length, min_run)))
+  tables.filled_by(length => run_token(max(length, min_run)))
 
 // A run has been replaced by two zeros at `at`, which hold the places of its code and extra bits.
 pub data Run { at: u32, token: RunToken }

@@ -3,10 +3,9 @@
 // Each of those 63 values has a bit in one of eight planes. A shuffle turns a vector of bytes into
 // one plane's bits, and full adders then sum all 512 columns of bits at once (Harley and Seal's
 // method). Any other byte is counted by itself.
-import arrays
-import hint
 import masks
 import cpu/simd512
+import ./tables
 
 const block = 64  // the bytes in a vector
 type Block = [u8; block]
@@ -18,8 +17,8 @@ const far_bin: u8 = 63
 
 const planes = 8
 
-const plane_bits: [Block; planes] = arrays.filled_by(plane => {
-  arrays.filled_by(bin => if bin / 8 == plane and bin != far_bin { u8(1) << (bin % 8) } else { 0 })
+const plane_bits: [Block; planes] = tables.filled_by(plane => {
+  tables.filled_by(bin => if bin / 8 == plane and bin != far_bin { u8(1) << (bin % 8) } else { 0 })
 })
 
 const group = 16 * block
@@ -64,7 +63,6 @@ inline fn look_up(table: Block, bins: Block) -> Block {
 
 // Counts each set bit `weight` times, for the value that it stands for.
 simd fn count_bits(edit counts: [Int], plane: Int, bits: Block, weight: Int) {
-  hint.no_inline()
   simd512.enable()
   for bit in 0..8 {
     set = masks.bitmask_x64(k => bits[k] & (u8(1) << bit) != 0)
