@@ -6,6 +6,7 @@
 // the corners of all but the finest octaves are hashed once for the whole tile.
 import splitmix
 import cpu/simd512
+import ./plain_island
 import ./tables
 
 // Coordinates are F32s, which can't place a point inside the cells of any finer octave.
@@ -18,6 +19,8 @@ pub data Octave { key: u32, cosine: F32, sine: F32, shift_x: F32, shift_y: F32, 
 // Returns octaves that are each twice as fine as the last, and weigh `gain` times as much. Asking
 // for more leaves the first ones as they were.
 pub fn octaves(seed: u64, count: OctaveCount, frequency: F32, gain: F32) -> List<Octave> {
+  claim same as plain_island.layers
+
   var layers = List<Octave>(), state = seed
   var cosine = frequency, sine = F32(0), weight = F32(1)
   for _ in 0..count {

@@ -3,6 +3,7 @@
 // way: a slip in a shared function would be in both.
 import ./noise { Octave }
 import ./terrain { Island }
+import ./wishes { Region }
 
 // The gradient at a lattice corner. Each part is from -2^31 to 2^31.
 fn gradient(key: u32, column: Int, row: Int) -> (F32, F32) {
@@ -59,6 +60,18 @@ fn cubic(t: F32) -> F32 {
   if t <= 0.0 { 0.0 } else if t >= 1.0 { 1.0 } else { t * t * (3.0 - 2.0 * t) }
 }
 
+table toward(mountains: Region) -> (F32, F32) {
+  :north     => (0.0, -1.0)
+  :northeast => (0.7071, -0.7071)
+  :east      => (1.0, 0.0)
+  :southeast => (0.7071, 0.7071)
+  :south     => (0.0, 1.0)
+  :southwest => (-0.7071, 0.7071)
+  :west      => (-1.0, 0.0)
+  :northwest => (-0.7071, -0.7071)
+  :center    => (0.0, 0.0)
+}
+
 // The height of one pixel of a map that's `size` pixels square.
 pub fn height(island: Island, size: Int, column: Int, row: Int) -> F32 {
   last = size - 1
@@ -71,9 +84,10 @@ pub fn height(island: Island, size: Int, column: Int, row: Int) -> F32 {
   squared = x * x + y * y
   dome = 0.48 - 0.9 * (bent_x * bent_x + bent_y * bent_y) - 1.6 * (squared * squared * squared)
 
-  dx = x + 0.2 * drift_x - 0.34 * island.mountains.x
-  dy = y + 0.2 * drift_y - 0.34 * island.mountains.y
-  outward = dx * island.mountains.x + dy * island.mountains.y
+  (toward_x, toward_y) = toward(island.mountains)
+  dx = x + 0.2 * drift_x - 0.34 * toward_x
+  dy = y + 0.2 * drift_y - 0.34 * toward_y
+  outward = dx * toward_x + dy * toward_y
   range = cubic(1.0 - (dx * dx + dy * dy + 1.2 * (outward * outward)).sqrt() / 0.62)
 
   inland = dome + island.roughness * rolling(island.land.octaves, x, y) + 0.6 * range

@@ -9,6 +9,7 @@ import cpu/simd512
 import ./noise {
   Field, Lanes, Layers, OctaveCount, RowCount, Tile, lanes, larger, smaller, tile_rows, zeros,
 }
+import ./plain_island
 import ./wishes { Region, Wishes }
 
 // A map's side in pixels. Past this, an F32 can't tell a pixel's position from its neighbor's.
@@ -44,6 +45,8 @@ pub data Island {
 // Each part of the island has its own number from the seed, whatever is wished, so changing one
 // wish leaves the other parts recognizable.
 pub fn Island.new(seed: Str, octaves: OctaveCount, wished: Wishes = Wishes {}) -> Island {
+  claim same as plain_island.island
+
   var state = fnv.hash_64(seed)
   (land, crags) = (splitmix.next(edit state), splitmix.next(edit state))
   (drift_x, drift_y) = (splitmix.next(edit state), splitmix.next(edit state))
