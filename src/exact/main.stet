@@ -1,71 +1,109 @@
-// Compares every height and pixel of full-sized maps with the plain versions', bit for bit. The
-// tests in src/ run vector code a lane at a time, and this runs the real instructions.
+// Compares the heights and pixels of large maps with the plain versions', bit for bit. The tests in
+// src/ run vector code a lane at a time, and this runs the real instructions.
 import parallel
-import /src/grid { Grid }
-import /src/noise { OctaveCount, tile_rows }
+import random
+import /src/grid { Grid, Shape }
+import /src/noise { OctaveCount, lanes, tile_rows }
 import /src/picture { Picture }
 import /src/plain
 import /src/plain_picture
-import /src/terrain { Island, MapSize }
-import /src/wishes { Wishes }
+import /src/terrain { Island, MapSize, sea_block }
+import /src/wishes { Coast, Peaks, Wishes }
 
 const block_rows = 2 * tile_rows
 
-fn is_exact(
+fn has_plain_heights(map: Picture, top: Int, bottom: Int) -> Bool {
+  for i, heights in map.island.heights(map.size, top, bottom) {
+    for column in 0..map.size {
+      expected = plain.height(map.island, map.size, column, top + i)
+      if heights[column].bits() != expected.bits() { return false }
+    }
+  }
+
+  true
+}
+
+// Compares bands of `rows` rows, whose tops are `apart` rows apart.
+fn is_exact(name: Str, map: Picture, rows: Int = 50, apart: Int = 50) -> Bool {
+  bands = parallel.filled_by(map.size.ceil_div(apart), band => {
+    (top, bottom) = (apart * band, min(apart * band + rows, map.size))
+    (
+      has_plain_heights(map, top, bottom),
+      map.paint(top, bottom) == plain_picture.paint(map, top, bottom),
+    )
+  })
+
+  (heights, pixels) = (bands.count(band => not band.0), bands.count(band => not band.1))
+  Console.print("{name}: of {bands.size} bands, {heights} differ in heights and {pixels} in pixels")
+  heights == 0 and pixels == 0
+}
+
+// How many blocks were taken for open sea, how many had land, and how many heights were wrong.
+data Sample { skipped: Int = 0, with_land: Int = 0, wrong: Int = 0 }
+
+// Compares parts of one strip of a random map: the blocks where the skipping of open sea starts or
+// stops, which it's least sure of, and some others all along it.
+fn sample_strip(number: Int) -> Sample {
+  var rng = random.new(u64(number)), sample = Sample {}, block = sea_block
+  wished = Wishes { coast: Coast.all[rng.below(4)], peaks: Peaks.all[rng.below(4)] }
+  island = Island("isle {number}", 1 + rng.below(20), wished)
+  most = 1 << (9 + number % 16)
+  size = if rng.below(4) == 0 { most } else { most - rng.below(most / 2) }
+  (top, blocks) = (rng.below(size - block_rows + 1), size.ceil_div(lanes))
+  strip = island.strip(size, top, block_rows)
+  var chosen = List.filled_by(20, _ => rng.below(blocks))
+  for at in 1..blocks {
+    if strip.is_open_sea(at - 1) != strip.is_open_sea(at) { chosen.extend([at - 1, at]) }
+  }
+
+  for at in chosen {
+    strip.find_heights(at, edit block)
+    sample.skipped += Int(strip.is_open_sea(at))
+    sample.with_land += Int(block.any(row => row.any(height => height > 0.0)))
+    for row in 0..block_rows {
+      for k in 0..min(lanes, size - at * lanes) {
+        expected = plain.height(island, size, at * lanes + k, top + row)
+        sample.wrong += Int(block[row][k].bits() != expected.bits())
+      }
+    }
+  }
+
+  sample
+}
+
+fn are_strips_exact() -> Bool {
+  samples = parallel.filled_by(480, sample_strip)
+  (skipped, with_land) = (samples.sum(each => each.skipped), samples.sum(each => each.with_land))
+  wrong = samples.sum(each => each.wrong)
+  Console.print("strips: {wrong} heights differ; {skipped} blocks skipped, {with_land} with land")
+  wrong == 0 and skipped > 1000 and with_land > 1000
+}
+
+fn map_of(
   seed: Str,
   octaves: OctaveCount,
   wished: Wishes,
   size: MapSize,
   grid: Grid? = none,
-) -> Bool {
-  island = Island(seed, octaves, wished)
-  start = Clock.monotonic()
-  fast = parallel
-    .filled_by(size.ceil_div(block_rows), band => {
-      island.heights(size, band * block_rows, min((band + 1) * block_rows, size))
-    })
-    .flatten()
-
-  middle = Clock.monotonic()
-  slow = parallel.filled_by(size, row => {
-    List.filled_by(size, column => plain.height(island, size, column, row))
-  })
-
-  end = Clock.monotonic()
-  var wrong = 0
-  for row in 0..size {
-    for column in 0..size {
-      wrong += Int(fast[row][column].bits() != slow[row][column].bits())
-    }
-  }
-
-  Console.print("{seed}: {wrong} heights differ; vector {middle - start}, plain {end - middle}")
-
-  map = Picture { island, size, grid }
-  spoiled = parallel
-    .filled_by(size.ceil_div(50), band => {
-      (top, bottom) = (50 * band, min(50 * band + 50, size))
-      Int(map.paint(top, bottom) != plain_picture.paint(map, top, bottom))
-    })
-    .sum()
-
-  Console.print("{seed}: {spoiled} bands of pixels differ")
-  wrong == 0 and spoiled == 0
+) -> Picture {
+  Picture { island: Island(seed, octaves, wished), size, grid }
 }
 
 fn main() -> u8 {
+  northern = Wishes { coast: :ragged, mountains: :north }
+  wild = Wishes { coast: :shattered, peaks: :towering }
+  gentle = Wishes { coast: :smooth, mountains: :center, peaks: :hills }
+  (hexes, squares) = (Grid { shape: :hex, cells: 25 }, Grid { shape: :square, cells: 7 })
+
   // Odd sizes leave some points over after the last whole vector.
   results = [
-    is_exact("Skull Rock", 8, Wishes { coast: :ragged, mountains: :north }, 2000, Grid {
-      shape: :hex,
-      cells: 25,
-    }),
-    is_exact("fine", 20, Wishes { coast: :shattered, peaks: :towering }, 511, Grid {
-      shape: :square,
-      cells: 7,
-    }),
-    is_exact("coarse", 1, Wishes { coast: :smooth, mountains: :center, peaks: :hills }, 333),
-    is_exact("tiny", 8, Wishes { mountains: :southwest, peaks: :flat }, 15),
+    is_exact("full size", map_of("Skull Rock", 8, northern, 2000, hexes)),
+    is_exact("fine", map_of("fine", 20, wild, 511, squares)),
+    is_exact("coarse", map_of("coarse", 1, gentle, 333)),
+    is_exact("tiny", map_of("tiny", 8, Wishes { mountains: :southwest, peaks: :flat }, 15)),
+    is_exact("poster", map_of("poster", 10, northern, 10_800, hexes), rows: 34, apart: 1000),
+    is_exact("huge", map_of("huge", 20, wild, 200_003, squares), rows: 2, apart: 60_000),
+    are_strips_exact(),
   ]
 
   if results.has(false) { 1 } else { 0 }
