@@ -86,6 +86,39 @@ test "no gradients make noise higher or more curved than an outline allows for" 
   expect 12.4 < most < 0.98 * max_curvature
 }
 
+// The most that any gradients can bend the noise at a point, along the direction (east, south).
+fn worst_curvature(x: F32, y: F32, east: F32, south: F32) -> F32 {
+  (dx, dy) = (0.01 * east, 0.01 * south)
+  var bends = F32(0)
+  for part in 0..8 {
+    bends += (
+      term(part, x - dx, y - dy) - 2.0 * term(part, x, y) + term(part, x + dx, y + dy)
+    ).abs()
+  }
+
+  bends / 0.0001
+}
+
+// No peak can hide between these samples. For any gradients, the curvature is a polynomial of
+// degree 6 in x and in y, and a wave in twice the direction's angle. Among the Chebyshev points of
+// m steps, a polynomial of degree n reaches at least cos(90 n / m degrees) of its peak (Ehlich and
+// Zeller), and a wave that's sampled every 15 degrees reaches cos(7.5 degrees) of its own.
+test "the bound on curvature holds between the samples too" {
+  points = List.filled_by(51, i => 0.5 - 0.5 * (1.8 * F32(i)).to_radians().cos())
+  var most = F32(0)
+  for turn in 0..24 {
+    angle = (7.5 * F32(turn)).to_radians()
+    (east, south) = (angle.cos(), angle.sin())
+    for x in points {
+      for y in points { most = max(most, worst_curvature(x, y, east, south)) }
+    }
+  }
+
+  share_seen = F32(5.4).to_radians().cos().powi(2) * F32(7.5).to_radians().cos()
+  differencing_error: F32 = 0.1
+  expect 12.4 < most < share_seen * max_curvature - differencing_error
+}
+
 test "noise stays within its outline" (
   seed: u64,
   count: OctaveCount,

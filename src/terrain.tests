@@ -41,23 +41,33 @@ test "a tile of a map of any size has exactly the plain version's heights" (
 }
 
 // The tiles next to those that are left out are the ones that the survey was least sure of.
+fn Island.skips_only_open_sea(self, size: MapSize, top: Corner) -> Bool {
+  is_open = @find_open_sea(size, top)
+  for half in 0..2 {
+    for number in 1..is_open.size - 1 {
+      if is_open[number][half] and not (is_open[number - 1][half] and is_open[number + 1][half]) {
+        heights = @tile_heights(size, number * lanes, top + half * tile_rows, tile_rows)
+        if heights != [[sea_floor; lanes]; tile_rows] { return false }
+      }
+    }
+  }
+
+  true
+}
+
+// Larger maps are too slow for a test, and are left to src/exact.
 test "the tiles that are taken for open sea are open sea" (
   seed: Text,
   octaves: OctaveCount,
   wished: Wishes,
 ) {
-  island = Island(seed, octaves, wished)
-  size = 200 + Sim.below(1 << (7 + Sim.below(7)))
-  top = Sim.below(size) - 1
-  is_open = island.find_open_sea(size, top)
-  for half in 0..2 {
-    for number in 1..is_open.size - 1 {
-      if is_open[number][half] and not (is_open[number - 1][half] and is_open[number + 1][half]) {
-        heights = island.tile_heights(size, number * lanes, top + half * tile_rows, tile_rows)
-        expect heights == [[sea_floor; lanes]; tile_rows]
-      }
-    }
-  }
+  size = 200 + Sim.below(1 << (7 + Sim.below(9)))
+  expect Island(seed, octaves, wished).skips_only_open_sea(size, Sim.below(size) - 1)
+}
+
+test "the tiles that are taken for open sea on a poster are open sea" {
+  island = Island("poster", 10, Wishes { coast: each(Coast.all), mountains: :north })
+  for top in 500..10_800 by 2400 { expect island.skips_only_open_sea(10_800, top) }
 }
 
 test "over a quarter of an ordinary map is known to be open sea" {
