@@ -225,30 +225,24 @@ inline fn Turned.places(self, row: Int) -> Places {
   Places { columns, rows, dx, dy }
 }
 
-// There are three ways to sample an octave, by how many cells the tile touches. Each passes the
-// noise along each row to `add`, in `unit`s.
+// There are three ways to sample an octave, by how many cells the tile touches. Each sets the
+// tile's rows of `noise`.
 
-inline fn sample_one_cell(
-  turned: Turned,
-  rows: RowCount,
-  spans: Spans,
-  lane: Int,
-  add: fn(Int, Lanes),
-) {
+inline fn sample_one_cell(tile: Tile, turned: Turned, spans: Spans, lane: Int, edit noise: Field) {
   (left, top) = (spans.column[lane], spans.row[lane])
   var cell = [zeros; 8]
   for part in 0..8 {
     for k in 0..lanes { cell[part][k] = spans.first[part][lane] }
   }
 
-  for row in 0..rows {
+  for row in 0..tile.rows {
     var values = zeros
     for k in 0..lanes {
       (dx, dy) = (turned.across(row, k) - left, turned.down(row, k) - top)
-      values[k] = blend_corners(dx, dy, part => cell[part][k])
+      values[k] = blend_corners(dx, dy, part => cell[part][k]) * unit
     }
 
-    add(row, values)
+    noise[row] = values
   }
 }
 
@@ -261,12 +255,12 @@ const window_rows: Lanes = tables.filled_by(k => F32(k / 4))
 const max_window_reach: F32 = 500_000.0
 
 inline fn sample_window(
+  tile: Tile,
   turned: Turned,
-  rows: RowCount,
   key: u32,
   left: F32,
   top: F32,
-  add: fn(Int, Lanes),
+  edit noise: Field,
 ) {
   var lefts = zeros, tops = zeros
   for k in 0..lanes {
@@ -275,24 +269,24 @@ inline fn sample_window(
 
   window = cells_at([key; lanes], lefts, tops).hash_corners()
   origin = to_low_bits - (window_side * top + left)
-  for row in 0..rows {
+  for row in 0..tile.rows {
     at = turned.places(row)
     var values = zeros
     for k in 0..lanes {
       cell = Int(bits_of(at.rows[k].mul_add(window_side, at.columns[k] + origin)) % lanes)
-      values[k] = blend_corners(at.dx[k], at.dy[k], part => window[part][cell])
+      values[k] = blend_corners(at.dx[k], at.dy[k], part => window[part][cell]) * unit
     }
 
-    add(row, values)
+    noise[row] = values
   }
 }
 
 // Each row's cells are found a pass early, so that the processor has other work while it waits for
 // the hash's multiplications.
-inline fn sample_any_cells(turned: Turned, rows: RowCount, key: u32, add: fn(Int, Lanes)) {
+inline fn sample_any_cells(tile: Tile, turned: Turned, key: u32, edit noise: Field) {
   var next = turned.places(0)
   var next_cells = cells_at([key; lanes], next.columns, next.rows)
-  for row in 0..rows {
+  for row in 0..tile.rows {
     (at, cells) = (next, next_cells)
     next = turned.places(row + 1)
     next_cells = cells_at([key; lanes], next.columns, next.rows)
@@ -300,36 +294,31 @@ inline fn sample_any_cells(turned: Turned, rows: RowCount, key: u32, add: fn(Int
     gradients = cells.hash_corners()
     var values = zeros
     for k in 0..lanes {
-      values[k] = blend_corners(at.dx[k], at.dy[k], part => gradients[part][k])
+      values[k] = blend_corners(at.dx[k], at.dy[k], part => gradients[part][k]) * unit
     }
 
-    add(row, values)
+    noise[row] = values
   }
 }
 
-// Calls `add(row, weight, values)` for each row of each octave in turn.
-inline fn Layers.sample(self, tile: Tile, add: fn(Int, F32, Lanes)) {
-  var turned = Turned {}
+// Calls `add(weight, noise)` for each octave in turn.
+inline fn Layers.sample(self, tile: Tile, add: fn(F32, Field)) {
+  var turned = Turned {}, noise = [zeros; tile_rows]
   for number, group in @groups {
     spans = group.spans(tile)
     for lane in 0..min(lanes, @octaves.size - number * lanes) {
       octave = @octaves[number * lanes + lane]
       turned.set(tile, octave)
-      (left, top, weight) = (spans.column[lane], spans.row[lane], octave.weight)
+      (left, top) = (spans.column[lane], spans.row[lane])
       if spans.more[lane] == 0.0 {
-        sample_one_cell(turned, tile.rows, spans, lane, (row, values) => add(row, weight, values))
+        sample_one_cell(tile, turned, spans, lane, edit noise)
       } else if spans.more[lane] < window_side and left.abs() + top.abs() < max_window_reach {
-        sample_window(
-          turned,
-          tile.rows,
-          octave.key,
-          left,
-          top,
-          (row, values) => add(row, weight, values),
-        )
+        sample_window(tile, turned, octave.key, left, top, edit noise)
       } else {
-        sample_any_cells(turned, tile.rows, octave.key, (row, values) => add(row, weight, values))
+        sample_any_cells(tile, turned, octave.key, edit noise)
       }
+
+      add(octave.weight, noise)
     }
   }
 }
@@ -338,9 +327,12 @@ inline fn Layers.sample(self, tile: Tile, add: fn(Int, F32, Lanes)) {
 pub simd fn Layers.rolling(self, tile: Tile) -> Field {
   simd512.enable()
   var sums = [zeros; tile_rows]
-  @sample(tile, (row, weight, values) => {
-    for k in 0..lanes { sums[row][k] += weight * unit * values[k] }
-  })
+  @sample(
+    tile,
+    (weight, noise) => for row in 0..tile.rows {
+      for k in 0..lanes { sums[row][k] += weight * noise[row][k] }
+    },
+  )
 
   sums
 }
@@ -351,15 +343,17 @@ pub simd fn Layers.ridged(self, tile: Tile) -> Field {
   simd512.enable()
   var sums = [zeros; tile_rows]
   var carried = [[F32(1); lanes]; tile_rows]
-  @sample(tile, (row, weight, values) => {
-    for k in 0..lanes {
-      // A product with a power of two is exact, so fusing it with the sum changes nothing.
-      crest = larger(values[k].abs().mul_add(-2.0 * unit, 1.0), 0.0)
-      ridge = crest * crest * carried[row][k]
-      sums[row][k] += weight * ridge
-      carried[row][k] = smaller(0.2 + 1.4 * ridge, 1.0)
-    }
-  })
+  @sample(
+    tile,
+    (weight, noise) => for row in 0..tile.rows {
+      for k in 0..lanes {
+        crest = larger(1.0 - 2.0 * noise[row][k].abs(), 0.0)
+        ridge = crest * crest * carried[row][k]
+        sums[row][k] += weight * ridge
+        carried[row][k] = smaller(0.2 + 1.4 * ridge, 1.0)
+      }
+    },
+  )
 
   sums
 }
