@@ -4,17 +4,28 @@
 // The octaves are the outer loop, so each point still adds its own in order, and gets exactly the
 // sum that plain.stet does. Neighboring points mostly have the same lattice corners around them, so
 // the corners of all but the finest octaves are hashed once for the whole tile.
+part proofs/point_noise
+
 import splitmix
 import cpu/simd512
+import ./plain
 import ./plain_island
+import ./proofs/floats { is_minus_zero, whole_part }
 import ./tables
 
 // Coordinates are F32s, which can't place a point inside the cells of any finer octave.
 pub type OctaveCount = Int where 1 <= it <= 20
 
 // One layer of noise. A point's place on its lattice is the point turned and scaled by
-// (cosine, sine), and then shifted.
-pub data Octave { key: u32, cosine: F32, sine: F32, shift_x: F32, shift_y: F32, weight: F32 }
+// (cosine, sine), and then shifted. On a finer lattice, `lattice_line` would be wrong near the
+// map's corners.
+pub data Octave { key: u32, cosine: F32, sine: F32, shift_x: Share, shift_y: Share, weight: Share }
+  where cosine.abs() + sine.abs() <= 3.9e6
+
+// From 0 to 1, and not -0.
+type Share = F32 where 0.0 <= it <= 1.0 and it.bits() != 0x8000_0000
+
+pub spec fn is_on_map(at: F32) -> Bool { -1.0 <= at <= 1.0 }
 
 // Returns octaves that are each twice as fine as the last, and weigh `gain` times as much. Asking
 // for more leaves the first ones as they were.
@@ -130,14 +141,20 @@ inline fn cells_at(keys: [u32; lanes], columns: Lanes, rows: Lanes) -> Cells {
 // right.
 type Gradients = [Lanes; 8]
 
+type CellCorner = Int where 0 <= it < 4
+
+inline fn corner_hash(left: u32, top: u32, corner: CellCorner) -> u32 {
+  column = left +% u32(corner % 2) * column_step
+  row = top +% u32(corner / 2) * row_step
+  scrambled = (column ^ row) *% 0x7feb_352d
+  (scrambled ^ (scrambled >> 15)) *% 0x846c_a68b
+}
+
 inline fn Cells.hash_corners(self) -> Gradients {
   var gradients = [zeros; 8]
   for corner in 0..4 {
     for k in 0..lanes {
-      column = @left[k] +% u32(corner % 2) * column_step
-      row = @top[k] +% u32(corner / 2) * row_step
-      scrambled = (column ^ row) *% 0x7feb_352d
-      hash = (scrambled ^ (scrambled >> 15)) *% 0x846c_a68b
+      hash = corner_hash(@left[k], @top[k], corner)
       gradients[2 * corner][k] = F32(i32.wrap(hash))
       gradients[2 * corner + 1][k] = F32(i32.wrap(hash <<% 16))
     }
@@ -337,8 +354,15 @@ pub simd fn Layers.rolling(self, tile: Tile) -> Field {
   sums
 }
 
-// Returns noise with sharp crests, from 0 up. An octave counts for more where the one before it was
-// high, so peaks are craggy and valleys are smooth.
+// Returns the new sum, and what to carry to the next octave. An octave counts for more where the
+// one before it was high, so peaks are craggy and valleys are smooth.
+inline fn add_ridge(sum: F32, carried: F32, weight: F32, noise: F32) -> (F32, F32) {
+  crest = larger(1.0 - 2.0 * noise.abs(), 0.0)
+  ridge = crest * crest * carried
+  (sum + weight * ridge, smaller(0.2 + 1.4 * ridge, 1.0))
+}
+
+// Returns noise with sharp crests, from 0 up.
 pub simd fn Layers.ridged(self, tile: Tile) -> Field {
   simd512.enable()
   var sums = [zeros; tile_rows]
@@ -347,10 +371,8 @@ pub simd fn Layers.ridged(self, tile: Tile) -> Field {
     tile,
     (weight, noise) => for row in 0..tile.rows {
       for k in 0..lanes {
-        crest = larger(1.0 - 2.0 * noise[row][k].abs(), 0.0)
-        ridge = crest * crest * carried[row][k]
-        sums[row][k] += weight * ridge
-        carried[row][k] = smaller(0.2 + 1.4 * ridge, 1.0)
+        (sums[row][k], carried[row][k]) =
+          add_ridge(sums[row][k], carried[row][k], weight, noise[row][k])
       }
     },
   )

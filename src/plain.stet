@@ -1,12 +1,12 @@
 // The plain point-by-point version of the heights, which the tests and src/exact hold the vector
 // code to. The command doesn't use it. It shares only data with that code, and has to stay that
 // way: a slip in a shared function would be in both.
-import ./noise { Octave }
+import ./noise { Octave, is_on_map }
 import ./terrain { Island }
 import ./wishes { Region }
 
 // The gradient at a lattice corner. Each part is from -2^31 to 2^31.
-fn gradient(key: u32, column: Int, row: Int) -> (F32, F32) {
+pub fn gradient(key: u32, column: Int, row: Int) -> (F32, F32) {
   var hash = u32.wrap(column * 0x9e37_79b1) ^ u32.wrap(row * 0x85eb_ca77 + key)
   hash = hash *% 0x7feb_352d
   hash ^= hash >> 15
@@ -19,8 +19,13 @@ fn mix(from: F32, to: F32, share: F32) -> F32 { from + (to - from) * share }
 fn quintic(t: F32) -> F32 { t * t * t * (t * (t * 6.0 - 15.0) + 10.0) }
 
 pub fn gradient_noise(octave: Octave, x: F32, y: F32) -> F32 {
+  proved require is_on_map(x) and is_on_map(y)
+  claim identical(result, octave.noise(x, y))
+
   across = x * octave.cosine - y * octave.sine + octave.shift_x
   down = x * octave.sine + y * octave.cosine + octave.shift_y
+  proof noise.stays_on_lattice(octave, x, y)
+  proof noise.lattice_noise_is_plain(octave.key, across, down)
   column = across.floor().to_int() else panic("a point is on the lattice")
   row = down.floor().to_int() else panic("a point is on the lattice")
   (dx, dy) = (across - F32(column), down - F32(row))
@@ -39,14 +44,30 @@ pub fn gradient_noise(octave: Octave, x: F32, y: F32) -> F32 {
 }
 
 pub fn rolling(layers: [Octave], x: F32, y: F32) -> F32 {
+  proved require is_on_map(x) and is_on_map(y)
+  claim identical(result, noise.rolling_at(layers, layers.size, x, y))
+
   var sum = F32(0)
-  for octave in layers { sum += octave.weight * gradient_noise(octave, x, y) }
+  for done, octave in layers {
+    invariant identical(sum, noise.rolling_at(layers, done, x, y))
+
+    sum += octave.weight * gradient_noise(octave, x, y)
+  }
+
   sum
 }
 
 pub fn ridged(layers: [Octave], x: F32, y: F32) -> F32 {
+  proved require is_on_map(x) and is_on_map(y)
+  claim identical(result, noise.ridged_at(layers, layers.size, x, y).0)
+
   var sum = F32(0), carried = F32(1)
-  for octave in layers {
+  for done, octave in layers {
+    invariant 0.0 <= carried <= 1.0
+    invariant identical((sum, carried), noise.ridged_at(layers, done, x, y))
+
+    proof noise.noise_is_bounded(octave, x, y)
+    proof noise.ridge_is_plain(sum, carried, octave.weight, octave.noise(x, y))
     crest = max(1.0 - 2.0 * gradient_noise(octave, x, y).abs(), 0.0)
     ridge = crest * crest * carried
     sum += octave.weight * ridge
@@ -74,6 +95,8 @@ table toward(mountains: Region) -> (F32, F32) {
 
 // The height of one pixel of a map that's `size` pixels square.
 pub fn height(island: Island, size: Int, column: Int, row: Int) -> F32 {
+  require 2 <= size <= 1 << 24, 0 <= column < size, 0 <= row < size
+
   last = size - 1
   (x, y) = (F32(2 * column - last) / F32(last), F32(2 * row - last) / F32(last))
   if max(x.abs(), y.abs()) >= 0.97 { return -1.0 }
