@@ -4,7 +4,7 @@
 // The octaves are the outer loop, so each point still adds its own in order, and gets exactly the
 // sum that plain.stet does. Neighboring points mostly have the same lattice corners around them, so
 // the corners of all but the finest octaves are hashed once for the whole tile.
-part proofs/point_noise
+part proofs/point_noise, proofs/tile_noise
 
 import splitmix
 import cpu/simd512
@@ -25,7 +25,10 @@ pub data Octave { key: u32, cosine: F32, sine: F32, shift_x: Share, shift_y: Sha
 // From 0 to 1, and not -0.
 type Share = F32 where 0.0 <= it <= 1.0 and it.bits() != 0x8000_0000
 
-pub spec fn is_on_map(at: F32) -> Bool { -1.0 <= at <= 1.0 }
+// The map runs from -1 to 1, and proofs allow for rounding.
+pub const map_edge: F32 = 1.000001
+
+pub spec fn is_on_map(at: F32) -> Bool { -map_edge <= at <= map_edge }
 
 // Returns octaves that are each twice as fine as the last, and weigh `gain` times as much. Asking
 // for more leaves the first ones as they were.
@@ -73,8 +76,16 @@ pub type RowCount = Int where 1 <= it <= tile_rows
 // A number for each row of a tile, padded to whole vectors.
 pub type ByRow = [F32; 2 * lanes]
 
-// The points (xs[k], ys[row]), for each row below `rows`. Both have to be in rising order.
+// The points (xs[k], ys[row]), for each row below `rows`.
 pub data Tile { xs: Lanes, ys: ByRow, rows: RowCount }
+
+// Whether its points are all on the map, and between its first and its last.
+pub spec fn Tile.is_in_order(self) -> Bool {
+  (every k in 0..lanes { -map_edge <= @xs[0] <= @xs[k] <= @xs[lanes - 1] <= map_edge })
+    and every row in 0..@rows {
+      -map_edge <= @ys[0] <= @ys[row] <= @ys[@rows - 1] <= map_edge
+    }
+}
 
 // A number for each point of a tile.
 pub type Field = [Lanes; tile_rows]
@@ -88,19 +99,38 @@ data OctaveLanes {
   shift_y: Lanes = zeros,
 }
 
-// `groups` has the same octaves again.
 pub type Layers { pub readonly octaves: List<Octave>, groups: List<OctaveLanes> }
+  where octaves.size <= 20
+  // `groups` has the same octaves again.
+  claim @groups.size == (@octaves.size + lanes - 1) / lanes
+  claim every i, octave in @octaves { @groups[i / lanes].has(i % lanes, octave) }
+
+fn OctaveLanes.of(layers: [Octave]) -> OctaveLanes {
+  require layers.size <= lanes
+  claim every k, octave in layers { result.has(k, octave) }
+
+  var group = OctaveLanes {}
+  for k, octave in layers {
+    invariant every done in 0..k { group.has(done, layers[done]) }
+
+    (group.key[k], group.cosine[k], group.sine[k]) = (octave.key, octave.cosine, octave.sine)
+    (group.shift_x[k], group.shift_y[k]) = (octave.shift_x, octave.shift_y)
+  }
+
+  group
+}
 
 pub fn Layers.new(take layers: List<Octave>) -> Layers {
+  claim identical(result.octaves, old layers)
+
   var groups = List<OctaveLanes>()
-  for chunk in layers.chunks(lanes) {
-    var group = OctaveLanes {}
-    for k, octave in chunk {
-      (group.key[k], group.cosine[k], group.sine[k]) = (octave.key, octave.cosine, octave.sine)
-      (group.shift_x[k], group.shift_y[k]) = (octave.shift_x, octave.shift_y)
+  for number in 0..(layers.size + lanes - 1) / lanes {
+    invariant groups.size == number
+    invariant every i in 0..min(number * lanes, layers.size) {
+      groups[i / lanes].has(i % lanes, layers[i])
     }
 
-    groups.push(group)
+    groups.push(OctaveLanes.of(layers[number * lanes..].first_items(lanes)))
   }
 
   Layers { octaves: layers, groups }
@@ -128,6 +158,8 @@ inline fn lattice_line(whole: F32, step: u32) -> u32 {
 data Cells { left: [u32; lanes], top: [u32; lanes] }
 
 inline fn cells_at(keys: [u32; lanes], columns: Lanes, rows: Lanes) -> Cells {
+  claim result.are_at(keys, columns, rows)
+
   var left = [u32(0); lanes], top = [u32(0); lanes]
   for k in 0..lanes {
     left[k] = lattice_line(columns[k], column_step)
@@ -151,6 +183,10 @@ inline fn corner_hash(left: u32, top: u32, corner: CellCorner) -> u32 {
 }
 
 inline fn Cells.hash_corners(self) -> Gradients {
+  claim every part in 0..8, k in 0..lanes {
+    identical(result[part][k], gradient_part(@left[k], @top[k], part))
+  }
+
   var gradients = [zeros; 8]
   for corner in 0..4 {
     for k in 0..lanes {
@@ -167,11 +203,11 @@ inline fn ease(t: F32) -> F32 { t * t * t * (t * (t * 6.0 - 15.0) + 10.0) }
 
 inline fn blend(from: F32, to: F32, share: F32) -> F32 { from + (to - from) * share }
 
-// The noise at offset (dx, dy) in a cell. `part` returns one of the cell's Gradients.
-inline fn blend_corners(dx: F32, dy: F32, part: fn(Int) -> F32) -> F32 {
+// The noise at offset (dx, dy) in the cell whose gradients are in lane k.
+inline fn blend_corners(dx: F32, dy: F32, parts: Gradients, k: Int) -> F32 {
   (share, back, up) = (ease(dx), dx - 1.0, dy - 1.0)
-  upper = blend(part(0) * dx + part(1) * dy, part(2) * back + part(3) * dy, share)
-  lower = blend(part(4) * dx + part(5) * up, part(6) * back + part(7) * up, share)
+  upper = blend(parts[0][k] * dx + parts[1][k] * dy, parts[2][k] * back + parts[3][k] * dy, share)
+  lower = blend(parts[4][k] * dx + parts[5][k] * up, parts[6][k] * back + parts[7][k] * up, share)
   blend(upper, lower, ease(dy))
 }
 
@@ -183,20 +219,47 @@ inline fn scaled_range(from: F32, to: F32, scale: F32) -> (F32, F32) {
   (smaller(from * scale, to * scale), larger(from * scale, to * scale))
 }
 
-// Rounding keeps numbers in order, so no point of a tile lands beyond its corners.
+// The `column`, `row` and `more` of the rectangle between `xs` and between `ys`, on one lattice.
+inline fn span(
+  xs: (F32, F32),
+  ys: (F32, F32),
+  cosine: F32,
+  sine: F32,
+  shift_x: F32,
+  shift_y: F32,
+) -> (F32, F32, F32) {
+  (x_cosine, x_sine) = (scaled_range(xs.0, xs.1, cosine), scaled_range(xs.0, xs.1, sine))
+  (y_cosine, y_sine) = (scaled_range(ys.0, ys.1, cosine), scaled_range(ys.0, ys.1, sine))
+  column = (x_cosine.0 - y_sine.1 + shift_x).floor()
+  row = (x_sine.0 + y_cosine.0 + shift_y).floor()
+  last_column = (x_cosine.1 - y_sine.0 + shift_x).floor()
+  last_row = (x_sine.1 + y_cosine.1 + shift_y).floor()
+  (column, row, larger(last_column - column, last_row - row))
+}
+
+inline fn Tile.x_ends(self) -> (F32, F32) { (@xs[0], @xs[lanes - 1]) }
+inline fn Tile.y_ends(self) -> (F32, F32) { (@ys[0], @ys[@rows - 1]) }
+
 inline fn OctaveLanes.spans(self, tile: Tile) -> Spans {
-  (west, east) = (tile.xs[0], tile.xs[lanes - 1])
-  (north, south) = (tile.ys[0], tile.ys[tile.rows - 1])
+  claim every k in 0..lanes { result.has_first(k, @key[k]) }
+  claim every k in 0..lanes {
+    result.has_span(
+      k,
+      span(tile.x_ends(), tile.y_ends(), @cosine[k], @sine[k], @shift_x[k], @shift_y[k]),
+    )
+  }
+
+  (xs, ys) = (tile.x_ends(), tile.y_ends())
   var column = zeros, row = zeros, more = zeros
   for k in 0..lanes {
-    (x_cosine, x_sine) = (scaled_range(west, east, @cosine[k]), scaled_range(west, east, @sine[k]))
-    y_cosine = scaled_range(north, south, @cosine[k])
-    y_sine = scaled_range(north, south, @sine[k])
-    column[k] = (x_cosine.0 - y_sine.1 + @shift_x[k]).floor()
-    row[k] = (x_sine.0 + y_cosine.0 + @shift_y[k]).floor()
-    last_column = (x_cosine.1 - y_sine.0 + @shift_x[k]).floor()
-    last_row = (x_sine.1 + y_cosine.1 + @shift_y[k]).floor()
-    more[k] = larger(last_column - column[k], last_row - row[k])
+    invariant every i in 0..k {
+      identical(
+        (column[i], row[i], more[i]),
+        span(xs, ys, @cosine[i], @sine[i], @shift_x[i], @shift_y[i]),
+      )
+    }
+
+    (column[k], row[k], more[k]) = span(xs, ys, @cosine[k], @sine[k], @shift_x[k], @shift_y[k])
   }
 
   Spans { column, row, more, first: cells_at(@key, column, row).hash_corners() }
@@ -213,6 +276,8 @@ data Turned {
 }
 
 inline fn Turned.set(edit self, tile: Tile, octave: Octave) {
+  claim @is_of(tile, octave)
+
   (cosine, sine) = (octave.cosine, octave.sine)
   for k in 0..lanes {
     (@x_cosines[k], @x_sines[k]) = (tile.xs[k] * cosine, tile.xs[k] * sine)
@@ -232,6 +297,9 @@ inline fn Turned.down(self, row: Int, k: Int) -> F32 { @x_sines[k] + @y_cosines[
 data Places { columns: Lanes, rows: Lanes, dx: Lanes, dy: Lanes }
 
 inline fn Turned.places(self, row: Int) -> Places {
+  proved require 0 <= row <= tile_rows
+  claim result.are_of(self, row)
+
   var columns = zeros, rows = zeros, dx = zeros, dy = zeros
   for k in 0..lanes {
     (across, down) = (@across(row, k), @down(row, k))
@@ -245,18 +313,41 @@ inline fn Turned.places(self, row: Int) -> Places {
 // There are three ways to sample an octave, by how many cells the tile touches. Each sets the
 // tile's rows of `noise`.
 
-inline fn sample_one_cell(tile: Tile, turned: Turned, spans: Spans, lane: Int, edit noise: Field) {
+inline fn sample_one_cell(
+  tile: Tile,
+  octave: Octave,
+  turned: Turned,
+  spans: Spans,
+  lane: Int,
+  edit noise: Field,
+) {
+  proved require 0 <= lane < lanes
+    and turned.is_of(tile, octave)
+    and spans.has_first(lane, octave.key)
+  proved require tile.is_within(octave, spans.column[lane], spans.row[lane], 0)
+  claim has_noise(noise, tile.rows, tile, octave)
+
   (left, top) = (spans.column[lane], spans.row[lane])
+  spec lines = (lattice_line(left, column_step), lattice_line(top, row_step) +% octave.key)
   var cell = [zeros; 8]
   for part in 0..8 {
-    for k in 0..lanes { cell[part][k] = spans.first[part][lane] }
+    invariant every done in 0..part, k in 0..lanes {
+      identical(cell[done][k], gradient_part(lines.0, lines.1, done))
+    }
+
+    cell[part] = [spans.first[part][lane]; lanes]
   }
 
   for row in 0..tile.rows {
+    invariant has_noise(noise, row, tile, octave)
+
     var values = zeros
     for k in 0..lanes {
-      (dx, dy) = (turned.across(row, k) - left, turned.down(row, k) - top)
-      values[k] = blend_corners(dx, dy, part => cell[part][k]) * unit
+      invariant every i in 0..k { identical(values[i], octave.noise(tile.xs[i], tile.ys[row])) }
+
+      (across, down) = (turned.across(row, k), turned.down(row, k))
+      values[k] = blend_corners(across - left, down - top, cell, k) * unit
+      proof one_cell_has_noise(cell, k, octave.key, across, down, left, top)
     }
 
     noise[row] = values
@@ -268,30 +359,61 @@ const window_side: F32 = 4.0
 const window_columns: Lanes = tables.filled_by(k => F32(k % 4))
 const window_rows: Lanes = tables.filled_by(k => F32(k / 4))
 
-// Further out on the lattice, a cell's number in the window would be rounded.
-const max_window_reach: F32 = 500_000.0
+// Further out on the lattice, a cell's number in the window isn't proved to escape rounding.
+const max_window_reach: F32 = 200_000.0
 
-inline fn sample_window(
-  tile: Tile,
-  turned: Turned,
-  key: u32,
-  left: F32,
-  top: F32,
-  edit noise: Field,
-) {
+inline fn is_in_reach(left: F32, top: F32) -> Bool {
+  left.abs() < max_window_reach and top.abs() < max_window_reach
+}
+
+inline fn window_origin(left: F32, top: F32) -> F32 { to_low_bits - (window_side * top + left) }
+
+inline fn window_cell(column: F32, row: F32, origin: F32) -> Int {
+  Int(bits_of(row.mul_add(window_side, column + origin)) % lanes)
+}
+
+inline fn hash_window(key: u32, left: F32, top: F32) -> Gradients {
+  claim is_window(result, key, left, top)
+
   var lefts = zeros, tops = zeros
   for k in 0..lanes {
     (lefts[k], tops[k]) = (left + window_columns[k], top + window_rows[k])
   }
 
-  window = cells_at([key; lanes], lefts, tops).hash_corners()
-  origin = to_low_bits - (window_side * top + left)
+  cells_at([key; lanes], lefts, tops).hash_corners()
+}
+
+inline fn sample_window(
+  tile: Tile,
+  octave: Octave,
+  turned: Turned,
+  left: F32,
+  top: F32,
+  edit noise: Field,
+) {
+  proved require turned.is_of(tile, octave)
+  proved require tile.is_within(octave, left, top, 3) and is_in_reach(left, top)
+  claim has_noise(noise, tile.rows, tile, octave)
+
+  (window, origin) = (hash_window(octave.key, left, top), window_origin(left, top))
   for row in 0..tile.rows {
+    invariant has_noise(noise, row, tile, octave)
+
     at = turned.places(row)
     var values = zeros
     for k in 0..lanes {
-      cell = Int(bits_of(at.rows[k].mul_add(window_side, at.columns[k] + origin)) % lanes)
-      values[k] = blend_corners(at.dx[k], at.dy[k], part => window[part][cell]) * unit
+      invariant every i in 0..k { identical(values[i], octave.noise(tile.xs[i], tile.ys[row])) }
+
+      cell = window_cell(at.columns[k], at.rows[k], origin)
+      values[k] = blend_corners(at.dx[k], at.dy[k], window, cell) * unit
+      proof window_has_noise(
+        window,
+        octave.key,
+        turned.across(row, k),
+        turned.down(row, k),
+        left,
+        top,
+      )
     }
 
     noise[row] = values
@@ -300,56 +422,101 @@ inline fn sample_window(
 
 // Each row's cells are found a pass early, so that the processor has other work while it waits for
 // the hash's multiplications.
-inline fn sample_any_cells(tile: Tile, turned: Turned, key: u32, edit noise: Field) {
+inline fn sample_any_cells(tile: Tile, octave: Octave, turned: Turned, edit noise: Field) {
+  proved require turned.is_of(tile, octave)
+  claim has_noise(noise, tile.rows, tile, octave)
+
+  keys = [octave.key; lanes]
   var next = turned.places(0)
-  var next_cells = cells_at([key; lanes], next.columns, next.rows)
+  var next_cells = cells_at(keys, next.columns, next.rows)
   for row in 0..tile.rows {
+    invariant has_noise(noise, row, tile, octave)
+    invariant next.are_of(turned, row) and next_cells.are_at(keys, next.columns, next.rows)
+
     (at, cells) = (next, next_cells)
     next = turned.places(row + 1)
-    next_cells = cells_at([key; lanes], next.columns, next.rows)
+    next_cells = cells_at(keys, next.columns, next.rows)
 
     gradients = cells.hash_corners()
     var values = zeros
     for k in 0..lanes {
-      values[k] = blend_corners(at.dx[k], at.dy[k], part => gradients[part][k]) * unit
+      invariant every i in 0..k { identical(values[i], octave.noise(tile.xs[i], tile.ys[row])) }
+
+      values[k] = blend_corners(at.dx[k], at.dy[k], gradients, k) * unit
+      proof own_cell_has_noise(gradients, k, octave.key, turned.across(row, k), turned.down(row, k))
     }
 
     noise[row] = values
   }
 }
 
-// Calls `add(weight, noise)` for each octave in turn.
-inline fn Layers.sample(self, tile: Tile, add: fn(F32, Field)) {
+// `turned` is only room to work in.
+inline fn sample_octave(
+  tile: Tile,
+  octave: Octave,
+  spans: Spans,
+  lane: Int,
+  edit turned: Turned,
+  edit noise: Field,
+) {
+  proved require tile.is_in_order() and 0 <= lane < lanes and spans.has_first(lane, octave.key)
+  proved require spans.has_span(lane, tile.span(octave))
+  claim has_noise(noise, tile.rows, tile, octave)
+
+  proof tile_is_in_span(tile, octave)
+  turned.set(tile, octave)
+  (left, top, more) = (spans.column[lane], spans.row[lane], spans.more[lane])
+  if more == 0.0 {
+    sample_one_cell(tile, octave, turned, spans, lane, edit noise)
+  } else if more <= window_side - 1.0 and is_in_reach(left, top) {
+    sample_window(tile, octave, turned, left, top, edit noise)
+  } else {
+    sample_any_cells(tile, octave, turned, edit noise)
+  }
+}
+
+// Calls `add(index, weight, noise)` for each octave in turn.
+inline fn Layers.sample(self, tile: Tile, add: fn(Int, F32, Field)) {
   var turned = Turned {}, noise = [zeros; tile_rows]
   for number, group in @groups {
     spans = group.spans(tile)
     for lane in 0..min(lanes, @octaves.size - number * lanes) {
       octave = @octaves[number * lanes + lane]
-      turned.set(tile, octave)
-      (left, top) = (spans.column[lane], spans.row[lane])
-      if spans.more[lane] == 0.0 {
-        sample_one_cell(tile, turned, spans, lane, edit noise)
-      } else if spans.more[lane] < window_side and left.abs() + top.abs() < max_window_reach {
-        sample_window(tile, turned, octave.key, left, top, edit noise)
-      } else {
-        sample_any_cells(tile, turned, octave.key, edit noise)
-      }
-
-      add(octave.weight, noise)
+      sample_octave(tile, octave, spans, lane, edit turned, edit noise)
+      add(number * lanes + lane, octave.weight, noise)
     }
+  }
+}
+
+inline fn add_rolling(rows: RowCount, weight: F32, noise: Field, edit sums: Field) {
+  claim every row in 0..rows, k in 0..lanes {
+    identical(sums[row][k], (old sums)[row][k] + weight * noise[row][k])
+  }
+
+  for row in 0..rows {
+    for k in 0..lanes { sums[row][k] += weight * noise[row][k] }
   }
 }
 
 // Returns rolling noise around 0, for each point of the tile.
 pub simd fn Layers.rolling(self, tile: Tile) -> Field {
+  proved require tile.is_in_order()
+  claim every row in 0..tile.rows, k in 0..lanes {
+    identical(result[row][k], rolling_at(@octaves, @octaves.size, tile.xs[k], tile.ys[row]))
+  }
+
   simd512.enable()
   var sums = [zeros; tile_rows]
-  @sample(
-    tile,
-    (weight, noise) => for row in 0..tile.rows {
-      for k in 0..lanes { sums[row][k] += weight * noise[row][k] }
-    },
-  )
+  @sample(tile, (done, weight, noise) => {
+    invariant every row in 0..tile.rows, k in 0..lanes {
+      identical(
+        sums[row][k],
+        rolling_at(@octaves, min(done, @octaves.size), tile.xs[k], tile.ys[row]),
+      )
+    }
+
+    add_rolling(tile.rows, weight, noise, edit sums)
+  })
 
   sums
 }
@@ -362,20 +529,68 @@ inline fn add_ridge(sum: F32, carried: F32, weight: F32, noise: F32) -> (F32, F3
   (sum + weight * ridge, smaller(0.2 + 1.4 * ridge, 1.0))
 }
 
+inline fn add_ridges(
+  rows: RowCount,
+  weight: F32,
+  noise: Field,
+  edit sums: Field,
+  edit carried: Field,
+) {
+  claim every row in 0..rows, k in 0..lanes {
+    identical(
+      (sums[row][k], carried[row][k]),
+      add_ridge((old sums)[row][k], (old carried)[row][k], weight, noise[row][k]),
+    )
+  }
+
+  for row in 0..rows {
+    invariant every done in 0..row, k in 0..lanes {
+      identical(
+        (sums[done][k], carried[done][k]),
+        add_ridge((old sums)[done][k], (old carried)[done][k], weight, noise[done][k]),
+      )
+    }
+
+    invariant every later in row..rows {
+      identical(sums[later], (old sums)[later]) and identical(carried[later], (old carried)[later])
+    }
+
+    var sum = zeros, carry = zeros
+    for k in 0..lanes {
+      invariant every i in 0..k {
+        identical(
+          (sum[i], carry[i]),
+          add_ridge(sums[row][i], carried[row][i], weight, noise[row][i]),
+        )
+      }
+
+      (sum[k], carry[k]) = add_ridge(sums[row][k], carried[row][k], weight, noise[row][k])
+    }
+
+    (sums[row], carried[row]) = (sum, carry)
+  }
+}
+
 // Returns noise with sharp crests, from 0 up.
 pub simd fn Layers.ridged(self, tile: Tile) -> Field {
+  proved require tile.is_in_order()
+  claim every row in 0..tile.rows, k in 0..lanes {
+    identical(result[row][k], ridged_at(@octaves, @octaves.size, tile.xs[k], tile.ys[row]).0)
+  }
+
   simd512.enable()
   var sums = [zeros; tile_rows]
   var carried = [[F32(1); lanes]; tile_rows]
-  @sample(
-    tile,
-    (weight, noise) => for row in 0..tile.rows {
-      for k in 0..lanes {
-        (sums[row][k], carried[row][k]) =
-          add_ridge(sums[row][k], carried[row][k], weight, noise[row][k])
-      }
-    },
-  )
+  @sample(tile, (done, weight, noise) => {
+    invariant every row in 0..tile.rows, k in 0..lanes {
+      identical(
+        (sums[row][k], carried[row][k]),
+        ridged_at(@octaves, min(done, @octaves.size), tile.xs[k], tile.ys[row]),
+      )
+    }
+
+    add_ridges(tile.rows, weight, noise, edit sums, edit carried)
+  })
 
   sums
 }

@@ -59,10 +59,13 @@ test "noise goes as far below 0 as above, and stays within 1" (key: u32) {
   expect 240 < values.count(value => value < -0.1) < 720
 }
 
+// In lane k, part k is 1 and the others are 0.
+const single_parts: Gradients = tables.filled_by(part => only_lane(part))
+
+fn only_lane(lane: Int) -> Lanes { tables.filled_by(k => F32(Int(k == lane))) }
+
 // The noise is a sum of eight terms, each of which is a part of a gradient times one of these.
-fn term(part: Int, dx: F32, dy: F32) -> F32 {
-  blend_corners(dx, dy, other => if other == part { 1.0 } else { 0.0 })
-}
+fn term(part: Int, dx: F32, dy: F32) -> F32 { blend_corners(dx, dy, single_parts, part) }
 
 // The worst gradients give every term the same sign. A cell is the same in each of its quarters.
 test "no gradients make noise higher or more curved than an outline allows for" {

@@ -2,7 +2,7 @@
 // code to. The command doesn't use it. It shares only data with that code, and has to stay that
 // way: a slip in a shared function would be in both.
 import ./noise { Octave, is_on_map }
-import ./terrain { Island }
+import ./terrain { Island, MapSize }
 import ./wishes { Region }
 
 // The gradient at a lattice corner. Each part is from -2^31 to 2^31.
@@ -78,6 +78,9 @@ pub fn ridged(layers: [Octave], x: F32, y: F32) -> F32 {
 }
 
 fn cubic(t: F32) -> F32 {
+  claim t.is_nan() or identical(result, terrain.smooth_step(t))
+
+  proof terrain.step_has_cases(t)
   if t <= 0.0 { 0.0 } else if t >= 1.0 { 1.0 } else { t * t * (3.0 - 2.0 * t) }
 }
 
@@ -94,11 +97,24 @@ table toward(mountains: Region) -> (F32, F32) {
 }
 
 // The height of one pixel of a map that's `size` pixels square.
-pub fn height(island: Island, size: Int, column: Int, row: Int) -> F32 {
-  require 2 <= size <= 1 << 24, 0 <= column < size, 0 <= row < size
+pub fn height(island: Island, size: MapSize, column: Int, row: Int) -> F32 {
+  require 0 <= column < size, 0 <= row < size
+  claim identical(result, island.pixel_height(size, column, row))
 
   last = size - 1
   (x, y) = (F32(2 * column - last) / F32(last), F32(2 * row - last) / F32(last))
+  proof unfold terrain.position(column, size)
+  proof unfold terrain.position(row, size)
+  proof terrain.positions_rise(column, column, size)
+  proof terrain.positions_rise(row, row, size)
+  height_at(island, x, y)
+}
+
+fn height_at(island: Island, x: F32, y: F32) -> F32 {
+  proved require is_on_map(x) and is_on_map(y)
+  claim identical(result, island.height_at(x, y))
+
+  proof unfold island.height_at(x, y)
   if max(x.abs(), y.abs()) >= 0.97 { return -1.0 }
 
   (drift_x, drift_y) =
@@ -114,6 +130,21 @@ pub fn height(island: Island, size: Int, column: Int, row: Int) -> F32 {
   range = cubic(1.0 - (dx * dx + dy * dy + 1.2 * (outward * outward)).sqrt() / 0.62)
 
   inland = dome + island.roughness * rolling(island.land.octaves, x, y) + 0.6 * range
+  proof terrain.parts_are_bounded(island, x, y)
+  prove identical((toward_x, toward_y), (island.mountains.x, island.mountains.y)) by {
+    cases island.mountains
+  }
+
+  prove identical(range, island.range_at(x, y)) by {
+    unfold island.range_at(x, y)
+    unfold island.distance_at(x, y)
+  }
+
+  prove identical(inland, island.inland_at(x, y)) by {
+    unfold island.inland_at(x, y)
+    unfold island.lowland_at(x, y)
+  }
+
   var ground = if inland < -1.0 { F32(-1) } else { inland }
   if inland > 0.0 {
     ridge = ridged(island.crags.octaves, x, y)
@@ -121,6 +152,11 @@ pub fn height(island: Island, size: Int, column: Int, row: Int) -> F32 {
     ground = 0.1 * inland + cubic(inland / 0.7) * crags
   }
 
+  prove identical(ground, island.ground_at(x, y)) by { unfold island.ground_at(x, y) }
+  prove x.abs() < 0.97 and y.abs() < 0.97
+  prove (0.97 - x.abs()) / 0.14 >= 0.0 and (0.97 - y.abs()) / 0.14 >= 0.0
   kept = cubic((0.97 - x.abs()) / 0.14) * cubic((0.97 - y.abs()) / 0.14)
+  prove identical(kept, terrain.edge_share(x) * terrain.edge_share(y))
+  proof terrain.lowering_is_plain(ground, kept, x, y)
   ground - (ground + 1.0) * (1.0 - kept)
 }

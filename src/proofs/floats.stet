@@ -9,6 +9,13 @@ pub proof fn sum_is_not_minus_zero(a: F32, b: F32) {
   claim not is_minus_zero(a + b)
 }
 
+pub proof fn difference_is_not_minus_zero(a: F32, b: F32) {
+  require not is_minus_zero(a)
+  claim not is_minus_zero(a - b)
+
+  sum_is_not_minus_zero(a, -b)
+}
+
 // Two equal numbers can only differ in the sign of a zero.
 pub proof fn same_difference(from: F32, a: F32, b: F32) {
   require not is_minus_zero(from), a == b
@@ -18,6 +25,15 @@ pub proof fn same_difference(from: F32, a: F32, b: F32) {
 pub proof fn fraction_is_small(at: F32) {
   require -4e6 <= at <= 4e6
   claim -0.001 <= at - at.floor() <= 1.001
+}
+
+pub proof fn ratios_rise(low: Int, high: Int, whole: Int) {
+  require 1 <= whole < 1 << 24, -whole <= low <= high <= whole
+  claim -1.000001 <= F32(low) / F32(whole)
+  claim F32(low) / F32(whole) <= F32(high) / F32(whole)
+  claim F32(high) / F32(whole) <= 1.000001
+
+  prove F32(low) <= F32(high) and 1.0 <= F32(whole)
 }
 
 // The whole number at or below `at`.
@@ -30,6 +46,36 @@ pub spec fn whole_part(at: F32) -> Int {
   }
 
   at.floor().to_int() else 0
+}
+
+pub proof fn floor_is_whole(at: F32) {
+  require -4e6 <= at <= 4e6
+  claim -4e6 <= at.floor() <= 4e6 and whole_part(at.floor()) == whole_part(at)
+
+  prove -4e6 <= at.floor() <= 4e6
+  prove at.floor().floor() == at.floor()
+
+  gaps_show(whole_part(at), whole_part(at.floor()))
+  gaps_show(whole_part(at.floor()), whole_part(at))
+}
+
+pub proof fn whole_parts_rise(low: F32, high: F32) {
+  require -4e6 <= low <= high <= 4e6
+
+  spec more = high.floor() - low.floor()
+  claim whole_part(low) <= whole_part(high) and more >= 0.0
+  claim if more <= 0.0 { whole_part(high) == whole_part(low) }
+  claim if more <= 3.0 { whole_part(high) <= whole_part(low) + 3 }
+
+  prove low.floor() <= high.floor()
+  gaps_show(whole_part(low), whole_part(high))
+}
+
+proof fn gaps_show(low: Int, high: Int) {
+  require -4_000_000 <= low <= 4_000_000, -4_000_000 <= high <= 4_000_000
+  claim if high < low { F32(high) < F32(low) }
+  claim if high > low { F32(high) - F32(low) > 0.0 }
+  claim if high > low + 3 { F32(high) - F32(low) > 3.0 }
 }
 
 // The numbers from -4,000,000 up to `below` all stay exact when 1.5 * 2^23 is added.
@@ -64,11 +110,18 @@ pub proof fn sum_is_exact(n: Int) {
   sum_was_tried(exact_sums, n)
 }
 
+pub spec fn holds_in_low_bits(sum: F32, n: Int) -> Bool {
+  -4_000_000 <= n <= 4_000_000
+    and 8e6 <= sum <= 2e7
+    and sum.bits() == 0x4b40_0000 + n
+    and F64(sum) == F64(n) + 12_582_912.0
+}
+
 // Those sums have consecutive bits, so there's no F32 between two of them.
 pub proof fn has_no_fraction(sum: F32, n: Int) {
   require -4_000_000 < n < 4_000_000, 8e6 <= sum <= 2e7
   require (F64(sum) - F64(n) - 12_582_912.0).abs() <= 0.99
-  claim sum.bits() == 0x4b40_0000 + n and F64(sum) == F64(n) + 12_582_912.0
+  claim holds_in_low_bits(sum, n)
 
   sum_is_exact(n - 1)
   sum_is_exact(n)

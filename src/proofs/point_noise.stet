@@ -67,22 +67,37 @@ pub spec fn ridged_at(octaves: [Octave], count: Int, x: F32, y: F32) -> (F32, F3
 
 spec fn is_on_lattice(at: F32) -> Bool { -4e6 <= at <= 4e6 and not is_minus_zero(at) }
 
-proof fn sum_stays_on_lattice(x: F32, y: F32, a: F32, b: F32, shift: F32) {
-  require is_on_map(x), is_on_map(y), a.abs() + b.abs() <= 3.9e6, 0.0 <= shift <= 1.0
-  claim -4e6 <= x * a - y * b + shift <= 4e6
-  claim -4e6 <= x * a + y * b + shift <= 4e6
+proof fn scales_are_bounded(octave: Octave) {
+  claim -4e6 <= octave.cosine <= 4e6 and -4e6 <= octave.sine <= 4e6
+}
 
-  prove a.abs() <= 3.9e6 and b.abs() <= 3.9e6
-  prove (x * a).abs() <= a.abs() + 10.0
-  prove (y * b).abs() <= b.abs() + 10.0
+proof fn product_is_bounded(at: F32, scale: F32) {
+  require is_on_map(at), -4e6 <= scale <= 4e6
+  claim (at * scale).abs() <= scale.abs() + 10.0
+}
+
+proof fn sum_stays_on_lattice(a: F32, b: F32, scales: (F32, F32), shift: F32) {
+  require scales.0.abs() + scales.1.abs() <= 3.9e6, 0.0 <= shift <= 1.0
+  require a.abs() <= scales.0.abs() + 10.0, b.abs() <= scales.1.abs() + 10.0
+  claim -4e6 <= a <= 4e6 and -4e6 <= b <= 4e6
+  claim -4e6 <= a - b + shift <= 4e6
+  claim -4e6 <= a + b + shift <= 4e6
+
+  prove scales.0.abs() <= 3.9e6 and scales.1.abs() <= 3.9e6
 }
 
 pub proof fn stays_on_lattice(octave: Octave, x: F32, y: F32) {
   require is_on_map(x), is_on_map(y)
   claim is_on_lattice(octave.across(x, y)) and is_on_lattice(octave.down(x, y))
 
-  sum_stays_on_lattice(x, y, octave.cosine, octave.sine, octave.shift_x)
-  sum_stays_on_lattice(x, y, octave.sine, octave.cosine, octave.shift_y)
+  (cosine, sine) = (octave.cosine, octave.sine)
+  scales_are_bounded(octave)
+  product_is_bounded(x, cosine)
+  product_is_bounded(x, sine)
+  product_is_bounded(y, cosine)
+  product_is_bounded(y, sine)
+  sum_stays_on_lattice(x * cosine, y * sine, (cosine, sine), octave.shift_x)
+  sum_stays_on_lattice(x * sine, y * cosine, (sine, cosine), octave.shift_y)
   floats.sum_is_not_minus_zero(x * octave.cosine - y * octave.sine, octave.shift_x)
   floats.sum_is_not_minus_zero(x * octave.sine + y * octave.cosine, octave.shift_y)
 }
@@ -234,4 +249,44 @@ pub proof fn noise_is_bounded(octave: Octave, x: F32, y: F32) {
     down - row,
   )
   unfold lattice_noise(octave.key, across, down)
+}
+
+proof fn sum_grows_slowly(sum: F32, count: Int, weight: F32, value: F32) {
+  require 0 <= count < 20, -101.0 * F32(count) <= sum <= 101.0 * F32(count)
+  require 0.0 <= weight <= 1.0, -100.0 <= value <= 100.0
+  claim -101.0 * F32(count + 1) <= sum + weight * value <= 101.0 * F32(count + 1)
+
+  prove -100.1 <= weight * value <= 100.1
+  prove -2100.0 <= sum <= 2100.0
+}
+
+proof fn sums_grow_slowly(octaves: [Octave], count: Int, x: F32, y: F32) {
+  require 0 <= count <= octaves.size <= 20, is_on_map(x), is_on_map(y)
+  claim -101.0 * F32(count) <= rolling_at(octaves, count, x, y) <= 101.0 * F32(count)
+  claim -101.0 * F32(count) <= ridged_at(octaves, count, x, y).0 <= 101.0 * F32(count)
+  claim 0.0 <= ridged_at(octaves, count, x, y).1 <= 1.0
+
+  if count > 0 {
+    octave = octaves[count - 1]
+    (sum, carried) = ridged_at(octaves, count - 1, x, y)
+    crest = max(1.0 - 2.0 * octave.noise(x, y).abs(), 0.0)
+    sums_grow_slowly(octaves, count - 1, x, y)
+    noise_is_bounded(octave, x, y)
+    ridge_is_plain(sum, carried, octave.weight, octave.noise(x, y))
+    sum_grows_slowly(
+      rolling_at(octaves, count - 1, x, y),
+      count - 1,
+      octave.weight,
+      octave.noise(x, y),
+    )
+    sum_grows_slowly(sum, count - 1, octave.weight, crest * crest * carried)
+  }
+}
+
+pub proof fn sums_are_bounded(layers: Layers, x: F32, y: F32) {
+  require is_on_map(x), is_on_map(y)
+  claim -2100.0 <= rolling_at(layers.octaves, layers.octaves.size, x, y) <= 2100.0
+  claim -2100.0 <= ridged_at(layers.octaves, layers.octaves.size, x, y).0 <= 2100.0
+
+  sums_grow_slowly(layers.octaves, layers.octaves.size, x, y)
 }
