@@ -2,15 +2,15 @@
 // whatever its size in pixels. Sea level is 0, and the highest peaks are near 1.
 //
 // A change to any number or sum here changes the islands that people's seeds bring back.
-part proofs/point_height
+part proofs/point_height, proofs/open_sea
 
 import fnv
 import masks
 import splitmix
 import cpu/simd512
 import ./noise {
-  ByRow, Field, Lanes, Layers, OctaveCount, RowCount, Tile, is_on_map, lanes, larger, map_edge,
-  smaller, tile_rows, zeros,
+  ByRow, Field, Lanes, Layers, OctaveCount, Outline, RowCount, Tile, is_on_map, lanes, larger,
+  map_edge, smaller, tile_rows, zeros,
 }
 import ./plain
 import ./plain_island
@@ -387,14 +387,23 @@ pub simd fn Island.tile_heights(
 
 data Bounds { low: F32, high: F32 }
 
-// The bounds of some noise over tile k of a row of tiles, from its values at their corners.
-inline fn bounds(corners: Field, row: Int, k: Int, slack: F32) -> Bounds {
-  next = (k + 1) % lanes
-  (a, b, c, d) = (corners[row][k], corners[row][next], corners[row + 1][k], corners[row + 1][next])
+inline fn Bounds.around(a: F32, b: F32, c: F32, d: F32, slack: F32) -> Bounds {
   Bounds {
     low: smaller(smaller(a, b), smaller(c, d)) - slack,
     high: larger(larger(a, b), larger(c, d)) + slack,
   }
+}
+
+// The bounds of some noise over tile k of a row of tiles, from its values at their corners.
+inline fn bounds_of(corners: Field, row: Int, k: Int, slack: F32) -> Bounds {
+  next = (k + 1) % lanes
+  Bounds.around(
+    corners[row][k],
+    corners[row][next],
+    corners[row + 1][k],
+    corners[row + 1][next],
+    slack,
+  )
 }
 
 inline fn Bounds.pushed(self, distance: F32, drift: Bounds) -> Bounds {
@@ -402,54 +411,130 @@ inline fn Bounds.pushed(self, distance: F32, drift: Bounds) -> Bounds {
 }
 
 // How near to `at` a number within the bounds can be.
-inline fn Bounds.distance(self, at: F32) -> F32 { larger(larger(@low - at, at - @high), 0.0) }
+inline fn Bounds.distance(self, at: F32) -> F32 { larger(larger(@low - at, -(@high - at)), 0.0) }
 
-// This is far more than rounding can add to `inland`.
+// Where a tile's points are, and what their noise can be.
+data Limits { x: Bounds, y: Bounds, drift_x: Bounds, drift_y: Bounds, relief: Bounds }
+
+inline fn Island.most_lowland(self, limits: Limits) -> F32 {
+  bent_x = limits.x.pushed(drift_distance, limits.drift_x).distance(0.0)
+  bent_y = limits.y.pushed(drift_distance, limits.drift_y).distance(0.0)
+  @lowland(limits.x.distance(0.0), limits.y.distance(0.0), bent_x, bent_y, limits.relief.high)
+}
+
+inline fn Island.most_range(self, limits: Limits) -> F32 {
+  dx = limits.x.pushed(range_drift, limits.drift_x).distance(range_offset * @mountains.x)
+  dy = limits.y.pushed(range_drift, limits.drift_y).distance(range_offset * @mountains.y)
+  range_share(dx * dx + dy * dy)
+}
+
+// How far inland a point within the limits can be, apart from rounding.
+inline fn Island.most_inland(self, limits: Limits) -> F32 {
+  lifted(@most_lowland(limits), @most_range(limits))
+}
+
+// This is far more than rounding can add.
 const survey_margin: F32 = 0.001
 
-// Says which tiles are sure to be open sea throughout, in two rows of them from `top` on. It takes
-// the noise at their corners only, and gives each part of `inland` the most that it could be.
-// That's about a third of the map, whose heights then needn't be worked out.
-simd fn Island.find_open_sea(self, size: MapSize, top: Corner) -> List<[Bool; 2]> {
-  simd512.enable()
+inline fn is_surely_deep(most_inland: F32) -> Bool { most_inland + survey_margin < sea_floor }
+
+// The outlines of an island's rolling noise, for the tiles of a map of one size.
+data Outlines { drift_x: Outline, drift_y: Outline, land: Outline }
+
+fn Island.outlines(self, size: MapSize) -> Outlines {
   pixel = 2.0 / F32(size - 1)
   (width, height) = (F32(lanes) * pixel, F32(tile_rows) * pixel)
-  (drift_x, drift_y) = (@drift_x.outline(width, height), @drift_y.outline(width, height))
-  land = @land.outline(width, height)
-  (heart_x, heart_y) = (range_offset * @mountains.x, range_offset * @mountains.y)
+  Outlines {
+    drift_x: @drift_x.outline(width, height),
+    drift_y: @drift_y.outline(width, height),
+    land: @land.outline(width, height),
+  }
+}
 
-  // A row of 16 corners has 15 tiles between them.
-  var is_open = List.filled(size.ceil_div(lanes), [false; 2])
-  for first in 0..is_open.size by lanes - 1 {
-    corners = Tile {
-      xs: positions(first * lanes, lanes, size),
-      ys: positions(top, tile_rows, size),
-      rows: 3,
+// Whether the noise at pixel (k, row) of the tile at (left, top) is within the limits that the
+// outlines give for that tile. That it always is, is only tested.
+spec fn Island.keeps_to_outlines(
+  self,
+  outlines: Outlines,
+  size: MapSize,
+  left: Int,
+  top: Int,
+  k: Int,
+  row: Int,
+) -> Bool {
+  opaque
+  @keeps_to(outlines.limits(size, left, top), position(left + k, size), position(top + row, size))
+}
+
+// Returns `most_inland` for two rows of 15 tiles, from the noise at their corners.
+inline fn Island.survey_tiles(
+  self,
+  outlines: Outlines,
+  size: MapSize,
+  left: Corner,
+  top: Corner,
+) -> [Lanes; 2] {
+  claim every row in 0..2, k in 0..lanes - 1 {
+    identical(result[row][k], @tile_most(outlines, size, left + k * lanes, top + row * tile_rows))
+  }
+
+  corners = Tile { xs: positions(left, lanes, size), ys: positions(top, tile_rows, size), rows: 3 }
+  proof tile_is_in_order(corners, size, left, lanes, top, tile_rows)
+  drift_xs = outlines.drift_x.coarse.rolling(corners)
+  drift_ys = outlines.drift_y.coarse.rolling(corners)
+  relief = outlines.land.coarse.rolling(corners)
+  var most = [zeros; 2]
+  for row in 0..2 {
+    invariant every done in 0..row, k in 0..lanes - 1 {
+      identical(most[done][k], @tile_most(outlines, size, left + k * lanes, top + done * tile_rows))
     }
 
-    proof tile_is_in_order(corners, size, first * lanes, lanes, top, tile_rows)
-
-    (drift_xs, drift_ys) = (drift_x.coarse.rolling(corners), drift_y.coarse.rolling(corners))
-    relief = land.coarse.rolling(corners)
-    for row in 0..2 {
-      y = Bounds { low: corners.ys[row], high: corners.ys[row + 1] }
-      var most = zeros
-      for k in 0..lanes {
-        x = Bounds { low: corners.xs[k], high: corners.xs[(k + 1) % lanes] }
-        (push_x, push_y) =
-          (bounds(drift_xs, row, k, drift_x.slack), bounds(drift_ys, row, k, drift_y.slack))
-        bent_x = x.pushed(drift_distance, push_x).distance(0.0)
-        bent_y = y.pushed(drift_distance, push_y).distance(0.0)
-        dx = x.pushed(range_drift, push_x).distance(heart_x)
-        dy = y.pushed(range_drift, push_y).distance(heart_y)
-        most[k] = dome(x.distance(0.0), y.distance(0.0), bent_x, bent_y)
-          + @roughness * bounds(relief, row, k, land.slack).high
-          + range_lift * range_share(dx * dx + dy * dy)
+    var found = zeros
+    for k in 0..lanes {
+      invariant every i in 0..min(k, lanes - 1) {
+        identical(found[i], @tile_most(outlines, size, left + i * lanes, top + row * tile_rows))
       }
 
-      for k in 0..min(lanes - 1, is_open.size - first) {
-        is_open[first + k][row] = most[k] + survey_margin < sea_floor
+      limits = Limits {
+        x: Bounds { low: corners.xs[k], high: corners.xs[(k + 1) % lanes] },
+        y: Bounds { low: corners.ys[row], high: corners.ys[row + 1] },
+        drift_x: bounds_of(drift_xs, row, k, outlines.drift_x.slack),
+        drift_y: bounds_of(drift_ys, row, k, outlines.drift_y.slack),
+        relief: bounds_of(relief, row, k, outlines.land.slack),
       }
+
+      prove k == lanes - 1
+        or identical(limits, outlines.limits(size, left + k * lanes, top + row * tile_rows))
+      found[k] = @most_inland(limits)
+      proof unfold @tile_most(outlines, size, left + k * lanes, top + row * tile_rows)
+    }
+
+    most[row] = found
+  }
+
+  most
+}
+
+// Says which tiles are sure to be open sea throughout, in two rows of them from `top` on. That's
+// about a third of the map, whose heights then needn't be worked out.
+simd fn Island.find_open_sea(
+  self,
+  outlines: Outlines,
+  size: MapSize,
+  top: Corner,
+) -> List<[Bool; 2]> {
+  claim @is_survey(outlines, size, top, result)
+
+  simd512.enable()
+  var is_open = List.filled(size.ceil_div(lanes), [false; 2])
+  for first in 0..is_open.size by lanes - 1 {
+    invariant @is_survey(outlines, size, top, is_open)
+
+    most = @survey_tiles(outlines, size, first * lanes, top)
+    for k in 0..min(lanes - 1, is_open.size - first) {
+      invariant @is_survey(outlines, size, top, is_open)
+
+      is_open[first + k] = [is_surely_deep(most[0][k]), is_surely_deep(most[1][k])]
     }
   }
 
@@ -464,48 +549,80 @@ pub const sea_block: Block = [[sea_floor; lanes]; 2 * tile_rows]
 // Up to 34 rows of a map, from `top` on, in blocks from west to east.
 pub type Strip {
   island: read Island,
-  size: MapSize,
-  top: Corner,
-  rows: Int where 1 <= it <= 2 * tile_rows,
+  pub readonly size: MapSize,
+  pub readonly top: Corner,
+  pub readonly rows: Int where 1 <= it <= 2 * tile_rows,
+  outlines: Outlines,
   is_open: List<[Bool; 2]>,
 }
+  claim @island.is_survey(@outlines, @size, @top, @is_open)
 
 pub fn Island.strip(self, size: MapSize, top: Corner, rows: Int) -> Strip {
-  Strip { island: self, size, top, rows, is_open: @find_open_sea(size, top) }
+  claim identical(result.island, self)
+    and (result.size, result.top, result.rows) == (size, top, rows)
+
+  outlines = @outlines(size)
+  is_open = @find_open_sea(outlines, size, top)
+  Strip { island: self, size, top, rows, outlines, is_open }
 }
 
-// Whether a block is sure to be open sea throughout. Those past the map's edges are.
-pub fn Strip.is_open_sea(self, number: Int) -> Bool {
-  (@is_open.get(number) else [true; 2]) == [true; 2]
+// Whether a block's upper and lower tiles are taken for open sea. Those past the map's edges are.
+inline fn Strip.skips(self, number: Int) -> [Bool; 2] { @is_open.get(number) else [true; 2] }
+
+pub fn Strip.is_open_sea(self, number: Int) -> Bool { @skips(number) == [true; 2] }
+
+// Whether a height is right for pixel (k, row) of a block's upper or lower tile. It has to be the
+// plain version's, unless the tile was skipped and its noise strays from the outlines there.
+spec fn Strip.is_right(self, number: Int, half: Int, row: Int, k: Int, height: F32) -> Bool {
+  require 0 <= half < 2
+
+  (left, top) = (number * lanes, @top + half * tile_rows)
+  identical(height, @island.pixel_height(@size, left + k, top + row))
+    or (height == sea_floor
+      and @skips(number)[half]
+      and not @island.keeps_to_outlines(@outlines, @size, left, top, k, row))
 }
 
-// Sets the block's rows that are in the strip.
-pub simd fn Strip.find_heights(self, number: Int, edit block: Block) {
-  claim every row in 0..@rows, k in 0..lanes {
+// Whether a block's upper or lower tile has the right heights, in the rows that are in the strip.
+spec fn Strip.has_heights(self, number: Int, half: Int, block: Block) -> Bool {
+  require 0 <= half < 2
+
+  every row in 0..min(tile_rows, @rows - half * tile_rows), k in 0..lanes {
+    @is_right(number, half, row, k, block[half * tile_rows + row][k])
+  }
+}
+
+// Whether a block is at the sea floor, wherever it's in the strip and on the map's border.
+pub spec fn Strip.has_open_border(self, number: Int, block: Block) -> Bool {
+  every row in 0..@rows, k in 0..lanes {
     if is_border(number * lanes + k, @size) or is_border(@top + row, @size) {
       block[row][k] == sea_floor
     }
   }
+}
+
+// Sets the block's rows that are in the strip.
+pub simd fn Strip.find_heights(self, number: Int, edit block: Block) {
+  claim @has_heights(number, 0, block) and @has_heights(number, 1, block)
+  claim @has_open_border(number, block)
 
   simd512.enable()
-  is_open = @is_open.get(number) else [true; 2]
+  is_open = @skips(number)
   for half in 0..2 {
+    invariant half < 1 or @has_heights(number, 0, block)
+    invariant half < 2 or @has_heights(number, 1, block)
+
     rows = min(tile_rows, @rows - half * tile_rows)
     if is_open[half] or rows < 1 {
+      proof skipping_is_right(self, number, half)
       for row in 0..tile_rows { block[half * tile_rows + row] = [sea_floor; lanes] }
     } else {
       heights = @island.tile_heights(@size, number * lanes, @top + half * tile_rows, rows)
-      prove every row in 0..rows, k in 0..lanes {
-        if is_border(number * lanes + k, @size) or is_border(@top + half * tile_rows + row, @size) {
-          heights[row][k] == sea_floor
-        }
-      } by {
-        border_is_open_sea(@island, @size, number * lanes + k, @top + half * tile_rows + row)
-      }
-
       for row in 0..tile_rows { block[half * tile_rows + row] = heights[row] }
     }
   }
+
+  proof right_heights_have_open_border(self, number, block)
 }
 
 // Returns the heights of the rows top..bottom, each from west to east, for the tests and src/exact.

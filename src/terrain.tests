@@ -40,9 +40,48 @@ test "a tile of a map of any size has exactly the plain version's heights" (
   }
 }
 
+fn place(index: Int, size: MapSize) -> F32 {
+  F32(2 * index.clamp(0, size - 1) - (size - 1)) / F32(size - 1)
+}
+
+// This is what the proof about skipped tiles takes for granted.
+test "an island's noise keeps to its outlines, in a tile of a map of any size" (
+  seed: Text,
+  octaves: OctaveCount,
+  wished: Wishes,
+) {
+  island = Island(seed, octaves, wished)
+  size = 2 + Sim.below((1 << (5 + Sim.below(20))) - 1)
+  (left, top, outlines) = (Sim.below(size), Sim.below(size) - 1, island.outlines(size))
+  xs = List.filled_by(lanes + 1, k => place(left + k, size))
+  ys = List.filled_by(tile_rows + 1, row => place(top + row, size))
+  for (layers, outline) in [
+    (island.drift_x, outlines.drift_x),
+    (island.drift_y, outlines.drift_y),
+    (island.land, outlines.land),
+  ] {
+    corners = List
+      .filled_by(
+        4,
+        i => plain.rolling(outline.coarse.octaves, xs[i % 2 * lanes], ys[i / 2 * tile_rows]),
+      )
+      .sorted_by(value => value)
+    (low, high) = (corners[0] - outline.slack, corners[3] + outline.slack)
+    for y in ys {
+      expect xs.all(x => low <= plain.rolling(layers.octaves, x, y) <= high)
+    }
+  }
+}
+
+test "the finest octaves of each coast are within an Octave's limits" (seed: Text) {
+  for coast in Coast.all {
+    expect Island(seed, 20, Wishes { coast }).land.octaves.size == 20
+  }
+}
+
 // The tiles next to those that are left out are the ones that the survey was least sure of.
 fn Island.skips_only_open_sea(self, size: MapSize, top: Corner) -> Bool {
-  is_open = @find_open_sea(size, top)
+  is_open = @find_open_sea(@outlines(size), size, top)
   for half in 0..2 {
     for number in 1..is_open.size - 1 {
       if is_open[number][half] and not (is_open[number - 1][half] and is_open[number + 1][half]) {
@@ -72,7 +111,7 @@ test "the tiles that are taken for open sea on a poster are open sea" {
 
 test "over a quarter of an ordinary map is known to be open sea" {
   island = Island("skull", 8)
-  tiles = List.filled_by(10, i => island.find_open_sea(2000, 85 + 200 * i)).flatten()
+  tiles = List.filled_by(10, i => island.strip(2000, 85 + 200 * i, 34).is_open).flatten()
   expect 4 * tiles.count(is_open => is_open[0]) > tiles.size
 }
 
