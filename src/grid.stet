@@ -1,5 +1,5 @@
 // A playing grid to draw over the map.
-import masks { Lane32 }
+import masks
 import ./noise { Lanes, lanes, zeros }
 import ./tables
 
@@ -77,14 +77,14 @@ const lane_middles: [F64; lanes] = tables.filled_by(k => F64(k) + 0.5)
 
 // Calls `draw(row, covers)` with how much of each of 16 pixels from `left` on the lines cover, from
 // 0 to 1. It leaves out rows that they're sure to miss.
-pub inline fn Lines.each_crossing(self, left: Int, draw: fn(Lane32, Lanes)) {
+pub inline fn Lines.each_crossing(self, left: Int, draw: fn(Int, Lanes)) {
   match @shape {
     :square => @each_crossing_of(:square, left, draw)
     :hex => @each_crossing_of(:hex, left, draw)
   }
 }
 
-inline fn Lines.each_crossing_of(self, shape: Shape, left: Int, draw: fn(Lane32, Lanes)) {
+inline fn Lines.each_crossing_of(self, shape: Shape, left: Int, draw: fn(Int, Lanes)) {
   var even = [0.0; lanes], odd = [0.0; lanes]
   first = F64(left)
   for k in 0..lanes {
@@ -105,16 +105,32 @@ inline fn Lines.each_crossing_of(self, shape: Shape, left: Int, draw: fn(Lane32,
   while crossed != 0 {
     row = masks.first_set_bit(crossed)
     crossed = masks.clear_first_set_bit(crossed)
-    dy = (@rows.even[row], @rows.odd[row])
-    var covers = zeros
-    for k in 0..lanes {
-      pixels = @cell * line_distance(shape, (even[k], odd[k]), dy)
-      covers[k] = F32(smaller(larger(@reach - pixels, 0.0), 1.0))
-    }
-
-    draw(row, covers)
+    draw(row, @covers(shape, even, odd, (@rows.even[row], @rows.odd[row])))
   }
 }
+
+inline fn Lines.covers(
+  self,
+  shape: Shape,
+  even: [F64; lanes],
+  odd: [F64; lanes],
+  dy: (F64, F64),
+) -> Lanes {
+  claim every k in 0..lanes { is_cover(result[k]) }
+
+  var covers = zeros
+  for k in 0..lanes {
+    invariant every i in 0..k { is_cover(covers[i]) }
+
+    pixels = @cell * line_distance(shape, (even[k], odd[k]), dy)
+    covers[k] = F32(smaller(larger(@reach - pixels, 0.0), 1.0))
+  }
+
+  covers
+}
+
+// From 0 to 1, and proofs allow for rounding.
+pub spec fn is_cover(cover: F32) -> Bool { -0.0001 <= cover <= 1.0001 }
 
 // Picks one of the values by a knockout, which takes four vector steps.
 inline fn extreme(values: [F64; lanes], pick: fn(F64, F64) -> F64) -> F64 {

@@ -33,6 +33,24 @@ test "a grid has the shape and the cells that were asked for" with scenarios {
   })
 }
 
+test "the file's border is open sea, which shows through any grid" with scenarios {
+  (lines, palest) = each(
+    ("", [u8(0x1b), 0x45, 0x6e]),
+    (" --grid square --cells 3", [u8(0x4f), 0x75, 0x97]),
+    (" --grid hex --cells 1000", [u8(0x4f), 0x75, 0x97]),
+  )
+  with_tool(() => {
+    pixels = draw("skull --size 35 --coast shattered{lines}")
+    for i in 0..35 {
+      for pixel in [i, 35 * i, 35 * i + 34, 35 * 34 + i] {
+        for channel, bare in [u8(0x1b), 0x45, 0x6e] {
+          expect bare <= pixels[3 * pixel + channel] <= palest[channel]
+        }
+      }
+    }
+  })
+}
+
 test "a seed brings back its own island" with scenarios {
   with_tool(() => {
     expect draw("skull --size 16") == draw("skull --size 16")

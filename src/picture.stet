@@ -1,12 +1,14 @@
 // Paints an island's map. It goes along a strip of 32 rows, 16 columns at a time, so the heights
 // that it keeps fit in the processor's nearest cache.
+part proofs/border
+
 import masks
 import cpu/simd
 import cpu/simd512
 import ./grid { Grid, Lines, strip_rows }
 import ./noise { Lanes, lanes, larger, smaller, zeros }
 import ./palette { Color, Pixel }
-import ./terrain { Block, Island, MapSize, sea_block, sea_floor }
+import ./terrain { Block, Island, MapSize, is_border, sea_block, sea_floor }
 
 pub data Picture { island: Island, size: MapSize, grid: Grid? = none }
 
@@ -20,6 +22,34 @@ pub const shore_ink = Color { red: 0x4a, green: 0x55, blue: 0x4a }
 
 pub const land_grid_ink = Color { red: 0x28, green: 0x22, blue: 0x18 }
 pub const water_grid_ink = Color { red: 0xc8, green: 0xe6, blue: 0xf5 }
+
+// Whether a red, green or blue (channel 0, 1 or 2) is the open sea's. With a grid, it may also be
+// up to 30% of the way from there to the ink's.
+spec fn is_sea_channel(value: Int, channel: Int, has_grid: Bool) -> Bool {
+  (bare, inked) = match channel {
+    0 => (0x1b, 0x4f)
+    1 => (0x45, 0x75)
+    else => (0x6e, 0x97)
+  }
+
+  bare <= value <= if has_grid { inked } else { bare }
+}
+
+spec fn is_sea_pixel(pixel: Pixel, has_grid: Bool) -> Bool {
+  every channel in 0..3 {
+    is_sea_channel(u8.wrap(pixel >> (8 * channel)), channel, has_grid)
+  }
+}
+
+// Whether the map's row `row`, whose bytes start at `start`, shows open sea wherever it's on the
+// border, as far as column `end`.
+pub spec fn Picture.shows_open_border(self, out: [u8], start: Int, row: Int, end: Int) -> Bool {
+  every i in 0..3 * end {
+    if is_border(i / 3, @size) or is_border(row, @size) {
+      0 <= start + i < out.size and is_sea_channel(out[start + i], i % 3, @grid is not none)
+    }
+  }
+}
 
 // How brightly a sun in the northwest, 45 degrees up, lights a slope. Level ground gets 1.
 inline fn hill_light(slope: Slope, size: MapSize) -> F32 {
@@ -116,19 +146,67 @@ simd fn shade_block(
 }
 
 // The lines are dark on land and pale on water, and the map shows through them.
+inline fn under_line(pixel: Pixel, height: F32, cover: F32) -> Pixel {
+  claim if height == sea_floor and pixel == palette.open_sea.pixel() and grid.is_cover(cover) {
+    is_sea_pixel(result, true)
+  }
+
+  proof sea_shows_through(0.3 * cover)
+  is_land = height > 0.0
+  ink = if is_land { land_grid_ink.pixel() } else { water_grid_ink.pixel() }
+  strength: F32 = if is_land { 0.6 } else { 0.3 }
+  palette.mix(pixel, ink, strength * cover)
+}
+
+inline fn under_lines(pixels: Pixels, heights: Lanes, covers: Lanes) -> Pixels {
+  proved require every k in 0..lanes { grid.is_cover(covers[k]) }
+  claim keeps_sea(pixels, heights, result)
+
+  var inked = pixels
+  for k in 0..lanes {
+    invariant every i in 0..k {
+      if heights[i] == sea_floor and pixels[i] == palette.open_sea.pixel() {
+        is_sea_pixel(inked[i], true)
+      }
+    }
+
+    inked[k] = under_line(pixels[k], heights[k], covers[k])
+  }
+
+  inked
+}
+
 simd fn draw_grid(lines: Lines, left: Int, block: Block, edit colors: Colors) {
+  claim every row in 0..strip_rows { keeps_sea((old colors)[row], block[row + 1], colors[row]) }
+
   simd512.enable()
   lines.each_crossing(left, (row, covers) => {
-    for k in 0..lanes {
-      is_land = block[row + 1][k] > 0.0
-      ink = if is_land { land_grid_ink.pixel() } else { water_grid_ink.pixel() }
-      strength: F32 = if is_land { 0.6 } else { 0.3 }
-      colors[row][k] = palette.mix(colors[row][k], ink, strength * covers[k])
-    }
+    invariant every later in row..strip_rows { colors[later] == (old colors)[later] }
+    invariant every i in 0..strip_rows { keeps_sea((old colors)[i], block[i + 1], colors[i]) }
+
+    colors[row] = under_lines(colors[row], block[row + 1], covers)
   })
 }
 
-// Writes three bytes for each pixel of `colors` that's on the map.
+// Writes three bytes for each of the first `count` pixels, from `at` on.
+inline fn store_pixels(pixels: Pixels, count: Int, at: Size, edit strip: [u8]) {
+  proved require 1 <= count <= lanes
+  claim strip.size == old strip.size and at + 3 * count <= strip.size
+  claim every i in 0..3 * count { strip[at + i] == u8.wrap(pixels[i / 3] >> (8 * (i % 3))) }
+  claim every i in 0..strip.size { at <= i < at + 3 * count or strip[i] == (old strip)[i] }
+
+  if count == lanes {
+    var bytes = [u8(0); 4 * lanes], packed = [u8(0); 4 * lanes]
+    for k in 0..4 * lanes { bytes[k] = u8.wrap(pixels[k / 4] >> (8 * (k % 4))) }
+    for k in 0..4 * lanes { packed[k] = bytes[(k / 3 * 4 + k % 3) % (4 * lanes)] }
+    edit out = strip[at..at + 3 * lanes]
+    for k in 0..3 * lanes { out[k] = packed[k] }
+  } else {
+    for k in 0..3 * count { strip[at + k] = u8.wrap(pixels[k / 3] >> (8 * (k % 3))) }
+  }
+}
+
+// Writes each pixel of `colors` that's on the map, and leaves those to the west as they were.
 simd fn store_block(
   colors: Colors,
   rows: StripRows,
@@ -138,25 +216,31 @@ simd fn store_block(
   edit strip: [u8],
 ) {
   require left < size
+  proved require stride >= 3 * size
+  spec count = min(lanes, size - left)
+  claim every row in 0..rows {
+    is_stored(old strip, strip, row * stride, left, colors[row], count)
+  }
 
   simd512.enable()
   for row in 0..rows {
-    at = row * stride + 3 * left
-    if left + lanes <= size {
-      var bytes = [u8(0); 4 * lanes], packed = [u8(0); 4 * lanes]
-      for k in 0..4 * lanes { bytes[k] = u8.wrap(colors[row][k / 4] >> (8 * (k % 4))) }
-      for k in 0..4 * lanes { packed[k] = bytes[(k / 3 * 4 + k % 3) % (4 * lanes)] }
-      edit out = strip[at..at + 3 * lanes]
-      for k in 0..3 * lanes { out[k] = packed[k] }
-    } else {
-      for k in 0..3 * (size - left) { strip[at + k] = u8.wrap(colors[row][k / 3] >> (8 * (k % 3))) }
+    invariant strip.size == old strip.size
+    invariant every i in row * stride..strip.size { strip[i] == (old strip)[i] }
+    invariant every done in 0..row {
+      is_stored(old strip, strip, done * stride, left, colors[done], count)
     }
+
+    prove every done in 0..row { done * stride + stride <= row * stride }
+    store_pixels(colors[row], min(lanes, size - left), row * stride + 3 * left, edit strip)
   }
 }
 
 const sea_colors: Colors = [[palette.open_sea.pixel(); lanes]; strip_rows]
 
 fn Picture.paint_strip(self, top: Int, rows: StripRows, stride: Size, edit out: [u8]) {
+  proved require stride >= 3 * @size
+  claim every row in 0..rows { @shows_open_border(out, row * stride, top + row, @size) }
+
   strip = @island.strip(@size, top - 1, rows + 2)
   lines = @grid.map(grid => grid.lines(@size, top))
 
@@ -164,6 +248,11 @@ fn Picture.paint_strip(self, top: Int, rows: StripRows, stride: Size, edit out: 
   var blocks = [sea_block; 3], colors = sea_colors
   strip.find_heights(0, edit blocks[0])
   for number in 0..@size.ceil_div(lanes) {
+    invariant strip.has_open_border(number, blocks[number % 3])
+    invariant every row in 0..rows {
+      @shows_open_border(out, row * stride, top + row, min(number * lanes, @size))
+    }
+
     (left, west, here, east) = (number * lanes, (number + 2) % 3, number % 3, (number + 1) % 3)
     strip.find_heights(number + 1, edit blocks[east])
     if strip.is_open_sea(number) {
@@ -172,18 +261,51 @@ fn Picture.paint_strip(self, top: Int, rows: StripRows, stride: Size, edit out: 
       shade_block(blocks[west], blocks[here], blocks[east], rows, @size, edit colors)
     }
 
+    prove every row in 0..rows, k in 0..lanes {
+      if is_border(left + k, @size) or is_border(top + row, @size) {
+        blocks[here][row + 1][k] == sea_floor and colors[row][k] == palette.open_sea.pixel()
+      }
+    }
+
     if lines is some(drawn) { draw_grid(drawn, left, blocks[here], edit colors) }
+    prove every row in 0..rows { @has_sea_colors(colors[row], left, top + row) }
+    spec before = out
     store_block(colors, rows, left, @size, stride, edit out)
+    prove every row in 0..rows {
+      @shows_open_border(out, row * stride, top + row, min(left + lanes, @size))
+    } by {
+      border_grows(self, before, out, row * stride, top + row, left, colors[row])
+    }
   }
 }
 
 // Puts the red, green and blue of each pixel in the rows top..bottom in `out`. Each row starts
 // `stride` bytes after the one before.
 pub fn Picture.paint_into(self, top: Int, bottom: Int, stride: Size, edit out: [u8]) {
-  require 0 <= top < bottom <= @size
+  require 0 <= top < bottom <= @size, stride >= 3 * @size
 
-  for first in top..bottom by strip_rows {
-    @paint_strip(first, min(strip_rows, bottom - first), stride, edit out[(first - top) * stride..])
+  // Each pixel of the border shows open sea, under the grid if there is one.
+  claim every row in 0..bottom - top { @shows_open_border(out, row * stride, top + row, @size) }
+
+  for number in 0..(bottom - top).ceil_div(strip_rows) {
+    invariant every row in 0..min(number * strip_rows, bottom - top) {
+      @shows_open_border(out, row * stride, top + row, @size)
+    }
+
+    done = number * strip_rows
+    rows = min(strip_rows, bottom - top - done)
+    spec before = out
+    @paint_strip(top + done, rows, stride, edit out[done * stride..])
+    prove every row in 0..done + rows {
+      @shows_open_border(out, row * stride, top + row, @size)
+    } by {
+      if row < done {
+        border_is_kept(self, before, out, row * stride, top + row, done * stride)
+      } else {
+        prove @shows_open_border(out[done * stride..], (row - done) * stride, top + row, @size)
+        border_is_added(self, out, row * stride, top + row, done * stride)
+      }
+    }
   }
 }
 
