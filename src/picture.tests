@@ -49,6 +49,19 @@ test "water looks like water, and land doesn't, on any slope" (
   expect color == plain_picture.shade(height, F32(east) / 4096.0, F32(south) / 4096.0, size)
 }
 
+test "each depth looks like water and each height like land, in any light and under any ink" {
+  for step in -1024..=1024 {
+    height = F32(step) / 1024.0
+    for steepness in [F32(-4), -0.01, 0.0, 0.004, 4.0] {
+      pixel = shade(height, Slope { east: steepness, south: steepness }, 2000).pixel()
+      for cover in [F32(0), 0.5, 1.0] {
+        color = Color.of(under_line(pixel, height, cover))
+        if step > 0 { expect color.blue <= color.red } else { expect color.blue - 20 > color.red }
+      }
+    }
+  }
+}
+
 test "pixels are exactly the plain version's" (
   seed: Text,
   octaves: OctaveCount,
