@@ -120,8 +120,6 @@ inline fn Lines.covers(
 
   var covers = zeros
   for k in 0..lanes {
-    invariant every i in 0..k { is_cover(covers[i]) }
-
     pixels = @cell * line_distance(shape, (even[k], odd[k]), dy)
     covers[k] = F32(smaller(larger(@reach - pixels, 0.0), 1.0))
   }

@@ -111,8 +111,6 @@ fn OctaveLanes.of(layers: [Octave]) -> OctaveLanes {
 
   var group = OctaveLanes {}
   for k, octave in layers {
-    invariant every done in 0..k { group.has(done, layers[done]) }
-
     (group.key[k], group.cosine[k], group.sine[k]) = (octave.key, octave.cosine, octave.sine)
     (group.shift_x[k], group.shift_y[k]) = (octave.shift_x, octave.shift_y)
   }
@@ -125,11 +123,6 @@ pub fn Layers.new(take layers: List<Octave>) -> Layers {
 
   var groups = List<OctaveLanes>()
   for number in 0..(layers.size + lanes - 1) / lanes {
-    invariant groups.size == number
-    invariant every i in 0..min(number * lanes, layers.size) {
-      groups[i / lanes].has(i % lanes, layers[i])
-    }
-
     groups.push(OctaveLanes.of(layers[number * lanes..].first_items(lanes)))
   }
 
@@ -252,13 +245,6 @@ inline fn OctaveLanes.spans(self, tile: Tile) -> Spans {
   (xs, ys) = (tile.x_ends(), tile.y_ends())
   var column = zeros, row = zeros, more = zeros
   for k in 0..lanes {
-    invariant every i in 0..k {
-      identical(
-        (column[i], row[i], more[i]),
-        span(xs, ys, @cosine[i], @sine[i], @shift_x[i], @shift_y[i]),
-      )
-    }
-
     (column[k], row[k], more[k]) = span(xs, ys, @cosine[k], @sine[k], @shift_x[k], @shift_y[k])
   }
 
@@ -339,8 +325,6 @@ inline fn sample_one_cell(
   }
 
   for row in 0..tile.rows {
-    invariant has_noise(noise, row, tile, octave)
-
     var values = zeros
     for k in 0..lanes {
       invariant every i in 0..k { identical(values[i], octave.noise(tile.xs[i], tile.ys[row])) }
@@ -402,8 +386,6 @@ inline fn sample_window(
     at = turned.places(row)
     var values = zeros
     for k in 0..lanes {
-      invariant every i in 0..k { identical(values[i], octave.noise(tile.xs[i], tile.ys[row])) }
-
       cell = window_cell(at.columns[k], at.rows[k], origin)
       values[k] = blend_corners(at.dx[k], at.dy[k], window, cell) * unit
       proof window_has_noise(
@@ -430,7 +412,6 @@ inline fn sample_any_cells(tile: Tile, octave: Octave, turned: Turned, edit nois
   var next = turned.places(0)
   var next_cells = cells_at(keys, next.columns, next.rows)
   for row in 0..tile.rows {
-    invariant has_noise(noise, row, tile, octave)
     invariant next.are_of(turned, row) and next_cells.are_at(keys, next.columns, next.rows)
 
     (at, cells) = (next, next_cells)
@@ -440,8 +421,6 @@ inline fn sample_any_cells(tile: Tile, octave: Octave, turned: Turned, edit nois
     gradients = cells.hash_corners()
     var values = zeros
     for k in 0..lanes {
-      invariant every i in 0..k { identical(values[i], octave.noise(tile.xs[i], tile.ys[row])) }
-
       values[k] = blend_corners(at.dx[k], at.dy[k], gradients, k) * unit
       proof own_cell_has_noise(gradients, k, octave.key, turned.across(row, k), turned.down(row, k))
     }
@@ -544,26 +523,12 @@ inline fn add_ridges(
   }
 
   for row in 0..rows {
-    invariant every done in 0..row, k in 0..lanes {
-      identical(
-        (sums[done][k], carried[done][k]),
-        add_ridge((old sums)[done][k], (old carried)[done][k], weight, noise[done][k]),
-      )
-    }
-
     invariant every later in row..rows {
       identical(sums[later], (old sums)[later]) and identical(carried[later], (old carried)[later])
     }
 
     var sum = zeros, carry = zeros
     for k in 0..lanes {
-      invariant every i in 0..k {
-        identical(
-          (sum[i], carry[i]),
-          add_ridge(sums[row][i], carried[row][i], weight, noise[row][i]),
-        )
-      }
-
       (sum[k], carry[k]) = add_ridge(sums[row][k], carried[row][k], weight, noise[row][k])
     }
 

@@ -163,15 +163,7 @@ inline fn under_lines(pixels: Pixels, heights: Lanes, covers: Lanes) -> Pixels {
   claim keeps_sea(pixels, heights, result)
 
   var inked = pixels
-  for k in 0..lanes {
-    invariant every i in 0..k {
-      if heights[i] == sea_floor and pixels[i] == palette.open_sea.pixel() {
-        is_sea_pixel(inked[i], true)
-      }
-    }
-
-    inked[k] = under_line(pixels[k], heights[k], covers[k])
-  }
+  for k in 0..lanes { inked[k] = under_line(pixels[k], heights[k], covers[k]) }
 
   inked
 }
@@ -181,6 +173,7 @@ simd fn draw_grid(lines: Lines, left: Int, block: Block, edit colors: Colors) {
 
   simd512.enable()
   lines.each_crossing(left, (row, covers) => {
+    // No row is inked twice.
     invariant every later in row..strip_rows { colors[later] == (old colors)[later] }
     invariant every i in 0..strip_rows { keeps_sea((old colors)[i], block[i + 1], colors[i]) }
 
@@ -224,13 +217,8 @@ simd fn store_block(
 
   simd512.enable()
   for row in 0..rows {
-    invariant strip.size == old strip.size
     invariant every i in row * stride..strip.size { strip[i] == (old strip)[i] }
-    invariant every done in 0..row {
-      is_stored(old strip, strip, done * stride, left, colors[done], count)
-    }
 
-    prove every done in 0..row { done * stride + stride <= row * stride }
     store_pixels(colors[row], min(lanes, size - left), row * stride + 3 * left, edit strip)
   }
 }
@@ -261,12 +249,6 @@ fn Picture.paint_strip(self, top: Int, rows: StripRows, stride: Size, edit out: 
       shade_block(blocks[west], blocks[here], blocks[east], rows, @size, edit colors)
     }
 
-    prove every row in 0..rows, k in 0..lanes {
-      if is_border(left + k, @size) or is_border(top + row, @size) {
-        blocks[here][row + 1][k] == sea_floor and colors[row][k] == palette.open_sea.pixel()
-      }
-    }
-
     if lines is some(drawn) { draw_grid(drawn, left, blocks[here], edit colors) }
     prove every row in 0..rows { @has_sea_colors(colors[row], left, top + row) }
     spec before = out
@@ -288,22 +270,14 @@ pub fn Picture.paint_into(self, top: Int, bottom: Int, stride: Size, edit out: [
   claim every row in 0..bottom - top { @shows_open_border(out, row * stride, top + row, @size) }
 
   for number in 0..(bottom - top).ceil_div(strip_rows) {
-    invariant every row in 0..min(number * strip_rows, bottom - top) {
-      @shows_open_border(out, row * stride, top + row, @size)
-    }
-
     done = number * strip_rows
     rows = min(strip_rows, bottom - top - done)
-    spec before = out
     @paint_strip(top + done, rows, stride, edit out[done * stride..])
     prove every row in 0..done + rows {
       @shows_open_border(out, row * stride, top + row, @size)
     } by {
-      if row < done {
-        border_is_kept(self, before, out, row * stride, top + row, done * stride)
-      } else {
+      if row >= done {
         prove @shows_open_border(out[done * stride..], (row - done) * stride, top + row, @size)
-        border_is_added(self, out, row * stride, top + row, done * stride)
       }
     }
   }

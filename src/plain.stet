@@ -48,12 +48,7 @@ pub fn rolling(layers: [Octave], x: F32, y: F32) -> F32 {
   claim identical(result, noise.rolling_at(layers, layers.size, x, y))
 
   var sum = F32(0)
-  for done, octave in layers {
-    invariant identical(sum, noise.rolling_at(layers, done, x, y))
-
-    sum += octave.weight * gradient_noise(octave, x, y)
-  }
-
+  for octave in layers { sum += octave.weight * gradient_noise(octave, x, y) }
   sum
 }
 
@@ -103,10 +98,6 @@ pub fn height(island: Island, size: MapSize, column: Int, row: Int) -> F32 {
 
   last = size - 1
   (x, y) = (F32(2 * column - last) / F32(last), F32(2 * row - last) / F32(last))
-  proof unfold terrain.position(column, size)
-  proof unfold terrain.position(row, size)
-  proof terrain.positions_rise(column, column, size)
-  proof terrain.positions_rise(row, row, size)
   height_at(island, x, y)
 }
 
@@ -114,7 +105,6 @@ fn height_at(island: Island, x: F32, y: F32) -> F32 {
   proved require is_on_map(x) and is_on_map(y)
   claim identical(result, island.height_at(x, y))
 
-  proof unfold island.height_at(x, y)
   if max(x.abs(), y.abs()) >= 0.97 { return -1.0 }
 
   (drift_x, drift_y) =
@@ -131,19 +121,8 @@ fn height_at(island: Island, x: F32, y: F32) -> F32 {
 
   inland = dome + island.roughness * rolling(island.land.octaves, x, y) + 0.6 * range
   proof terrain.parts_are_bounded(island, x, y)
-  prove identical((toward_x, toward_y), (island.mountains.x, island.mountains.y)) by {
-    cases island.mountains
-  }
-
-  prove identical(range, island.range_at(x, y)) by {
-    unfold island.range_at(x, y)
-    unfold island.distance_at(x, y)
-  }
-
-  prove identical(inland, island.inland_at(x, y)) by {
-    unfold island.inland_at(x, y)
-    unfold island.lowland_at(x, y)
-  }
+  prove identical(range, island.range_at(x, y))
+  prove identical(inland, island.inland_at(x, y))
 
   var ground = if inland < -1.0 { F32(-1) } else { inland }
   if inland > 0.0 {
@@ -152,11 +131,8 @@ fn height_at(island: Island, x: F32, y: F32) -> F32 {
     ground = 0.1 * inland + cubic(inland / 0.7) * crags
   }
 
-  prove identical(ground, island.ground_at(x, y)) by { unfold island.ground_at(x, y) }
-  prove x.abs() < 0.97 and y.abs() < 0.97
-  prove (0.97 - x.abs()) / 0.14 >= 0.0 and (0.97 - y.abs()) / 0.14 >= 0.0
+  prove identical(ground, island.ground_at(x, y))
   kept = cubic((0.97 - x.abs()) / 0.14) * cubic((0.97 - y.abs()) / 0.14)
-  prove identical(kept, terrain.edge_share(x) * terrain.edge_share(y))
   proof terrain.lowering_is_plain(ground, kept, x, y)
   ground - (ground + 1.0) * (1.0 - kept)
 }

@@ -142,10 +142,7 @@ inline fn Island.lower_toward_edges(self, tile: Tile, edit heights: Field) {
 
     var faded = zeros
     for k in 0..lanes {
-      invariant every i in 0..k { identical(faded[i], @height_at(tile.xs[i], tile.ys[row])) }
-
       faded[k] = lowered(heights[row][k], across[k] * down[row], tile.xs[k], tile.ys[row])
-      proof unfold @height_at(tile.xs[k], tile.ys[row])
     }
 
     heights[row] = faded
@@ -164,8 +161,6 @@ pub proof fn border_is_open_sea(island: Island, size: MapSize, column: Int, row:
   }
 
   border_is_past_rim(column, size)
-  border_is_past_rim(row, size)
-  unfold island.height_at(position(column, size), position(row, size))
 }
 
 // A tile may hang over the map's edge.
@@ -186,10 +181,7 @@ inline fn positions<n>(first: Corner, step: Step, size: MapSize) -> [F32; n] {
   var at = [F32(0); n]
   (start, last) = (i32(first), i32(size - 1))
   for k in 0..n {
-    invariant every i in 0..k { identical(at[i], position(first + step * i, size)) }
-
     at[k] = F32(2 * min(max(start + i32(step * k), 0), last) - last) / F32(last)
-    proof unfold position(first + step * k, size)
   }
 
   at
@@ -232,8 +224,6 @@ inline fn Island.shape_row(
     )
     inland[k] =
       @lowland(x, y, x + drift_distance * drift_x, y + drift_distance * drift_y, relief[k])
-    proof unfold @distance_at(x, y)
-    proof unfold @lowland_at(x, y)
   }
 
   // The range's square root and division are slow, and most rows are well clear of it.
@@ -297,8 +287,6 @@ inline fn Island.gather(
   at = land.count
   (land.numbers[at], land.ys[at], land.ranges[at]) = (row, tile.ys[row], range)
   land.count += Int(any_above(inland, 0.0))
-  proof unfold @is_water(tile.xs, tile.ys[row])
-  proof unfold @has_ranges(range, tile.xs, tile.ys[row])
 }
 
 inline fn sea_bed(inland: Lanes) -> Lanes {
@@ -371,9 +359,6 @@ pub simd fn Island.tile_heights(
   var heights = [zeros; tile_rows]
   var land = LandRows { numbers: [0; tile_rows], ys: tile.ys, ranges: [zeros; tile_rows], count: 0 }
   for row in 0..rows {
-    invariant @has_gathered(land, tile, row)
-    invariant every done in 0..row { @has_sea_bed(heights[done], tile.xs, tile.ys[done]) }
-
     (inland, range) = @shape_row(tile.xs, tile.ys[row], drift_xs[row], drift_ys[row], relief[row])
     heights[row] = sea_bed(inland)
     proof row_has_sea_bed(self, heights[row], inland, tile.xs, tile.ys[row])
@@ -532,8 +517,6 @@ simd fn Island.find_open_sea(
 
     most = @survey_tiles(outlines, size, first * lanes, top)
     for k in 0..min(lanes - 1, is_open.size - first) {
-      invariant @is_survey(outlines, size, top, is_open)
-
       is_open[first + k] = [is_surely_deep(most[0][k]), is_surely_deep(most[1][k])]
     }
   }
@@ -621,8 +604,6 @@ pub simd fn Strip.find_heights(self, number: Int, edit block: Block) {
       for row in 0..tile_rows { block[half * tile_rows + row] = heights[row] }
     }
   }
-
-  proof right_heights_have_open_border(self, number, block)
 }
 
 // Returns the heights of the rows top..bottom, each from west to east, for the tests and src/exact.

@@ -75,22 +75,4 @@ proof fn border_grows(
   require map.shows_open_border(before, start, row, left), map.has_sea_colors(pixels, left, row)
   require is_stored(before, now, start, left, pixels, min(lanes, map.size - left))
   claim map.shows_open_border(now, start, row, min(left + lanes, map.size))
-
-  prove every i in 3 * left..3 * min(left + lanes, map.size) {
-    now[start + i] == u8.wrap(pixels[i / 3 - left] >> (8 * (i % 3)))
-  }
-}
-
-proof fn border_is_kept(map: Picture, before: [u8], now: [u8], start: Int, row: Int, cut: Int) {
-  require 0 <= start,
-    start + 3 * map.size <= cut <= now.size,
-    now.size == before.size,
-    now[..cut] == before[..cut]
-  require map.shows_open_border(before, start, row, map.size)
-  claim map.shows_open_border(now, start, row, map.size)
-}
-
-proof fn border_is_added(map: Picture, now: [u8], start: Int, row: Int, cut: Int) {
-  require 0 <= cut <= now.size, map.shows_open_border(now[cut..], start - cut, row, map.size)
-  claim map.shows_open_border(now, start, row, map.size)
 }

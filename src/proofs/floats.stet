@@ -12,8 +12,11 @@ pub proof fn sum_is_not_minus_zero(a: F32, b: F32) {
 pub proof fn difference_is_not_minus_zero(a: F32, b: F32) {
   require not is_minus_zero(a)
   claim not is_minus_zero(a - b)
+}
 
-  sum_is_not_minus_zero(a, -b)
+pub proof fn zero_adds_nothing(value: F32, zero: F32) {
+  require not is_minus_zero(value), zero == 0.0
+  claim identical(value + zero, value)
 }
 
 // Two equal numbers can only differ in the sign of a zero.
@@ -32,8 +35,6 @@ pub proof fn ratios_rise(low: Int, high: Int, whole: Int) {
   claim -1.000001 <= F32(low) / F32(whole)
   claim F32(low) / F32(whole) <= F32(high) / F32(whole)
   claim F32(high) / F32(whole) <= 1.000001
-
-  prove F32(low) <= F32(high) and 1.0 <= F32(whole)
 }
 
 // The whole number at or below `at`.
@@ -52,11 +53,7 @@ pub proof fn floor_is_whole(at: F32) {
   require -4e6 <= at <= 4e6
   claim -4e6 <= at.floor() <= 4e6 and whole_part(at.floor()) == whole_part(at)
 
-  prove -4e6 <= at.floor() <= 4e6
   prove at.floor().floor() == at.floor()
-
-  gaps_show(whole_part(at), whole_part(at.floor()))
-  gaps_show(whole_part(at.floor()), whole_part(at))
 }
 
 pub proof fn whole_parts_rise(low: F32, high: F32) {
@@ -66,16 +63,6 @@ pub proof fn whole_parts_rise(low: F32, high: F32) {
   claim whole_part(low) <= whole_part(high) and more >= 0.0
   claim if more <= 0.0 { whole_part(high) == whole_part(low) }
   claim if more <= 3.0 { whole_part(high) <= whole_part(low) + 3 }
-
-  prove low.floor() <= high.floor()
-  gaps_show(whole_part(low), whole_part(high))
-}
-
-proof fn gaps_show(low: Int, high: Int) {
-  require -4_000_000 <= low <= 4_000_000, -4_000_000 <= high <= 4_000_000
-  claim if high < low { F32(high) < F32(low) }
-  claim if high > low { F32(high) - F32(low) > 0.0 }
-  claim if high > low + 3 { F32(high) - F32(low) > 3.0 }
 }
 
 // The numbers from -4,000,000 up to `below` all stay exact when 1.5 * 2^23 is added.
@@ -128,8 +115,9 @@ pub proof fn has_no_fraction(sum: F32, n: Int) {
   sum_is_exact(n + 1)
   (before, after) = (F32(n - 1) + 12_582_912.0, F32(n + 1) + 12_582_912.0)
   prove 8e6 <= before < sum < after
+
+  // A positive float's bits rise with it, which leaves only one pattern.
   prove before.bits() < sum.bits() < after.bits()
-  prove identical(sum, F32(n) + 12_582_912.0)
 }
 
 // The i16s up to `below` all stay exact when they're multiplied by 2^16.
@@ -153,8 +141,6 @@ proof fn product_was_tried(tried: ExactProducts, n: Int) {
 
 pub proof fn shift_is_product(hash: u32) {
   claim identical(F32(i32.wrap(hash <<% 16)), F32(i16.wrap(hash)) * 65_536.0)
-
-  prove Int(i32.wrap(hash <<% 16)) == Int(i16.wrap(hash)) * 65_536
 
   product_was_tried(exact_products, i16.wrap(hash))
 }

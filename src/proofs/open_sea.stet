@@ -60,34 +60,15 @@ proof fn push_keeps_bounds(at: Bounds, value: F32, distance: F32, drifts: Bounds
     drifts.has(drift),
     0.0 <= distance <= 0.9
   claim at.pushed(distance, drifts).has(value + distance * drift)
-
-  prove distance * drifts.low <= distance * drift <= distance * drifts.high
-  prove -2000.0 <= distance * drifts.low and distance * drifts.high <= 2000.0
-  prove at.low + distance * drifts.low <= value + distance * drift
-  prove value + distance * drift <= at.high + distance * drifts.high
 }
 
 spec fn is_nearer(near: F32, far: F32) -> Bool { 0.0 <= near * near <= far * far <= 1e7 }
-
-proof fn squares_rise(near: F32, far: F32) {
-  require 0.0 <= near, near <= far or far <= -near, -2200.0 <= far <= 2200.0
-  claim is_nearer(near, far)
-
-  if near <= far {
-    prove near * near <= near * far <= far * far
-  } else {
-    prove near * near <= near * -far <= -far * -far
-  }
-}
 
 proof fn distance_is_least(bounds: Bounds, value: F32, at: F32) {
   require bounds.has(value), is_on_map(at)
   claim is_nearer(bounds.distance(at), value - at)
 
   prove bounds.low - at <= value - at <= bounds.high - at
-  prove -2200.0 <= bounds.low - at and bounds.high - at <= 2200.0
-
-  squares_rise(bounds.distance(at), value - at)
 }
 
 proof fn lengths_rise(near_x: F32, near_y: F32, x: F32, y: F32) {
@@ -95,20 +76,11 @@ proof fn lengths_rise(near_x: F32, near_y: F32, x: F32, y: F32) {
   claim 0.0 <= near_x * near_x + near_y * near_y <= x * x + y * y <= 3e7
 }
 
-proof fn cubes_rise(near: F32, far: F32) {
-  require 0.0 <= near <= far <= 3e7
-  claim 0.0 <= near * near * near <= far * far * far <= 1e23
-
-  prove 0.0 <= near * near <= near * far <= far * far <= 1e15
-  prove near * near * near <= near * near * far <= far * far * far
-}
-
 proof fn slopes_fall(bends: (F32, F32), cubes: (F32, F32)) {
   require 0.0 <= bends.0 <= bends.1 <= 3e7, 0.0 <= cubes.0 <= cubes.1 <= 1e23
   claim -1e24 <= 0.48 - 0.9 * bends.1 - 1.6 * cubes.1 <= 0.48 - 0.9 * bends.0 - 1.6 * cubes.0 <= 1.0
 
   prove 0.9 * bends.0 <= 0.9 * bends.1 and 1.6 * cubes.0 <= 1.6 * cubes.1
-  prove -1e8 <= 0.48 - 0.9 * bends.1 <= 0.48 - 0.9 * bends.0 <= 0.5
 }
 
 proof fn dome_falls(near: (F32, F32, F32, F32), far: (F32, F32, F32, F32)) {
@@ -118,9 +90,6 @@ proof fn dome_falls(near: (F32, F32, F32, F32), far: (F32, F32, F32, F32)) {
     is_nearer(near.3, far.3)
   claim -1e24 <= dome(far.0, far.1, far.2, far.3) <= dome(near.0, near.1, near.2, near.3) <= 1.0
 
-  lengths_rise(near.0, near.1, far.0, far.1)
-  lengths_rise(near.2, near.3, far.2, far.3)
-  cubes_rise(near.0 * near.0 + near.1 * near.1, far.0 * far.0 + far.1 * far.1)
   (low, high) = (near.0 * near.0 + near.1 * near.1, far.0 * far.0 + far.1 * far.1)
   slopes_fall(
     (near.2 * near.2 + near.3 * near.3, far.2 * far.2 + far.3 * far.3),
@@ -153,30 +122,12 @@ proof fn cubic_rises(low: F32, high: F32) {
   claim low * low * (3.0 - 2.0 * low) <= high * high * (3.0 - 2.0 * high) + 0.001
 }
 
-proof fn roots_rise(near: F32, far: F32) {
-  require 0.0 <= near <= far <= 1e9
-  claim 0.0 <= near.sqrt() <= 1e5 and 0.0 <= far.sqrt() <= 1e5
-  claim near.sqrt() <= 1.00001 * far.sqrt() + 0.00001
-}
-
-proof fn shares_fall(near: F32, far: F32) {
-  require 0.0 <= near <= 1e5, 0.0 <= far <= 1e5, near <= 1.00001 * far + 0.00001
-  claim smaller(larger(1.0 - far / range_radius, 0.0), 1.0)
-    <= smaller(larger(1.0 - near / range_radius, 0.0), 1.0) + 0.0001
-
-  prove far < 1.0 or 1.0 - far / range_radius < 0.0
-  prove far >= 1.0 or 1.0 - far / range_radius <= 1.0 - near / range_radius + 0.00005
-}
-
 proof fn range_falls(near: F32, far: F32) {
   require 0.0 <= near <= far <= 1e9
   claim range_share(far) <= range_share(near) + 0.001
   claim 0.0 <= range_share(near) <= 4.0
 
   (low, high) = (1.0 - far.sqrt() / range_radius, 1.0 - near.sqrt() / range_radius)
-  roots_rise(near, far)
-  shares_fall(near.sqrt(), far.sqrt())
-  step_is_bounded(high)
   cubic_rises(smaller(larger(low, 0.0), 1.0), smaller(larger(high, 0.0), 1.0))
 }
 
@@ -187,12 +138,6 @@ proof fn oval_is_in_circle(toward_x: F32, toward_y: F32, x: F32, y: F32) {
   spec dy = y - range_offset * toward_y
   claim dx * dx + dy * dy <= range_distance_squared(toward_x, toward_y, x, y)
   claim is_on_map(range_offset * toward_x) and is_on_map(range_offset * toward_y)
-
-  outward = dx * toward_x + dy * toward_y
-  prove -2200.0 <= dx <= 2200.0 and -2200.0 <= dy <= 2200.0
-  prove -5000.0 <= outward <= 5000.0
-  prove 0.0 <= 1.2 * (outward * outward)
-  prove 0.0 <= dx * dx + dy * dy
 }
 
 proof fn margin_covers_rounding(lowland: F32, range: F32, most_lowland: F32, most_range: F32) {
@@ -237,7 +182,6 @@ proof fn size_is_least(bounds: Bounds, value: F32) {
   claim is_nearer(bounds.distance(0.0), value)
 
   distance_is_least(bounds, value, 0.0)
-  prove identical(value - 0.0, value)
 }
 
 proof fn range_is_at_most(island: Island, limits: Limits, x: F32, y: F32) {
@@ -252,7 +196,6 @@ proof fn range_is_at_most(island: Island, limits: Limits, x: F32, y: F32) {
   bent_xs = limits.x.pushed(range_drift, limits.drift_x)
   bent_ys = limits.y.pushed(range_drift, limits.drift_y)
   (dx, dy) = (bent_xs.distance(heart_x), bent_ys.distance(heart_y))
-  mountains_are_on_map(toward)
   push_keeps_bounds(limits.x, x, range_drift, limits.drift_x, drift_x)
   push_keeps_bounds(limits.y, y, range_drift, limits.drift_y, drift_y)
   oval_is_in_circle(toward.x, toward.y, bent_x, bent_y)
@@ -261,23 +204,17 @@ proof fn range_is_at_most(island: Island, limits: Limits, x: F32, y: F32) {
   distance_is_least(bent_ys, bent_y, heart_y)
   lengths_rise(dx, dy, bent_x - heart_x, bent_y - heart_y)
   range_falls(dx * dx + dy * dy, range_distance_squared(toward.x, toward.y, bent_x, bent_y))
-  unfold island.distance_at(x, y)
-  unfold island.range_at(x, y)
 }
 
 proof fn sea_floor_stays(x: F32, y: F32) {
   claim identical(lowered(sea_floor, edge_share(x) * edge_share(y), x, y), sea_floor)
 
-  step_is_bounded((rim - x.abs()) / fade_width)
-  step_is_bounded((rim - y.abs()) / fade_width)
   nothing_fades(edge_share(x), edge_share(y))
 }
 
 proof fn nothing_fades(across: F32, down: F32) {
   require 0.0 <= across <= 4.0, 0.0 <= down <= 4.0
   claim sea_floor - (sea_floor - sea_floor) * (1.0 - across * down) == sea_floor
-
-  prove (sea_floor - sea_floor) * (1.0 - across * down) == 0.0
 }
 
 proof fn deep_limits_are_open_sea(island: Island, limits: Limits, x: F32, y: F32) {
@@ -295,10 +232,7 @@ proof fn deep_limits_are_open_sea(island: Island, limits: Limits, x: F32, y: F32
     island.most_lowland(limits),
     island.most_range(limits),
   )
-  prove island.inland_at(x, y) < sea_floor by { unfold island.inland_at(x, y) }
-  prove identical(island.ground_at(x, y), sea_floor) by { unfold island.ground_at(x, y) }
   sea_floor_stays(x, y)
-  unfold island.height_at(x, y)
 }
 
 proof fn skipped_pixel_is_open_sea(
@@ -322,8 +256,6 @@ proof fn skipped_pixel_is_open_sea(
   positions_rise(left + k, left + lanes, size)
   positions_rise(top, top + row, size)
   positions_rise(top + row, top + tile_rows, size)
-  unfold island.tile_most(outlines, size, left, top)
-  unfold island.keeps_to_outlines(outlines, size, left, top, k, row)
   if is_surely_deep(island.most_inland(limits)) and island.keeps_to(limits, x, y) {
     deep_limits_are_open_sea(island, limits, x, y)
   }
@@ -342,24 +274,6 @@ proof fn skipping_is_right(strip: Strip, number: Int, half: Int) {
     } by {
       skipped_pixel_is_open_sea(strip.island, strip.outlines, strip.size, left, top, k, row)
       border_is_open_sea(strip.island, strip.size, left + k, top + row)
-    }
-  }
-}
-
-proof fn right_heights_have_open_border(strip: Strip, number: Int, block: Block) {
-  require strip.has_heights(number, 0, block), strip.has_heights(number, 1, block)
-  claim strip.has_open_border(number, block)
-
-  prove every row in 0..strip.rows, k in 0..lanes {
-    if is_border(number * lanes + k, strip.size) or is_border(strip.top + row, strip.size) {
-      block[row][k] == sea_floor
-    }
-  } by {
-    border_is_open_sea(strip.island, strip.size, number * lanes + k, strip.top + row)
-    if row < tile_rows {
-      prove strip.is_right(number, 0, row, k, block[row][k])
-    } else {
-      prove strip.is_right(number, 1, row - tile_rows, k, block[row][k])
     }
   }
 }

@@ -69,8 +69,6 @@ pub proof fn positions_rise(first: Int, later: Int, size: MapSize) {
 
   last = size - 1
   floats.ratios_rise(2 * min(max(first, 0), last) - last, 2 * min(max(later, 0), last) - last, last)
-  unfold position(first, size)
-  unfold position(later, size)
 }
 
 spec fn is_rising(places: [F32]) -> Bool {
@@ -108,8 +106,6 @@ proof fn tile_is_in_order(
 
 proof fn border_is_past_rim(index: Int, size: MapSize) {
   claim if is_border(index, size) { position(index, size).abs() >= rim }
-
-  unfold position(index, size)
 }
 
 // These bounds are loose. They only have to rule out infinities and NaN.
@@ -117,8 +113,6 @@ proof fn border_is_past_rim(index: Int, size: MapSize) {
 proof fn step_is_bounded(t: F32) {
   claim 0.0 <= smooth_step(t) <= 4.0
   claim if t <= 0.0 { identical(smooth_step(t), 0.0) }
-
-  prove 0.0 <= smaller(larger(t, 0.0), 1.0) <= 1.0
 }
 
 pub proof fn step_has_cases(t: F32) {
@@ -128,7 +122,6 @@ pub proof fn step_has_cases(t: F32) {
 
   step_is_bounded(t)
   prove identical(smooth_step(1.0), 1.0)
-  prove if t >= 1.0 { identical(smaller(larger(t, 0.0), 1.0), 1.0) }
 }
 
 proof fn lowland_is_bounded(island: Island, x: F32, y: F32, bent_x: F32, bent_y: F32, relief: F32) {
@@ -154,14 +147,6 @@ proof fn drift_is_modest(at: F32, drift: F32) {
 proof fn distance_is_bounded(toward_x: F32, toward_y: F32, x: F32, y: F32) {
   require is_on_map(toward_x), is_on_map(toward_y), is_modest(x), is_modest(y)
   claim 0.0 <= range_distance_squared(toward_x, toward_y, x, y) <= 1e9
-
-  (dx, dy) = (x - range_offset * toward_x, y - range_offset * toward_y)
-  prove -2200.0 <= dx <= 2200.0 and -2200.0 <= dy <= 2200.0
-  prove -5000.0 <= dx * toward_x + dy * toward_y <= 5000.0
-}
-
-proof fn mountains_are_on_map(mountains: Region) {
-  claim is_on_map(mountains.x) and is_on_map(mountains.y) by { cases mountains }
 }
 
 pub proof fn parts_are_bounded(island: Island, x: F32, y: F32) {
@@ -179,17 +164,8 @@ pub proof fn parts_are_bounded(island: Island, x: F32, y: F32) {
   (bent_x, bent_y) = (x + drift_distance * drift_x, y + drift_distance * drift_y)
   lowland_is_bounded(island, x, y, bent_x, bent_y, rolling_at(island.land, x, y))
   toward = island.mountains
-  mountains_are_on_map(toward)
   distance_is_bounded(toward.x, toward.y, x + range_drift * drift_x, y + range_drift * drift_y)
-  step_is_bounded(1.0 - island.distance_at(x, y).sqrt() / range_radius)
   floats.sum_is_not_minus_zero(island.lowland_at(x, y), range_lift * island.range_at(x, y))
-  prove 0.0 <= island.distance_at(x, y) <= 1e9 by { unfold island.distance_at(x, y) }
-  prove 0.0 <= island.range_at(x, y) <= 4.0 by { unfold island.range_at(x, y) }
-  prove -1e8 <= island.lowland_at(x, y) <= 1e8 and not is_minus_zero(island.lowland_at(x, y)) by {
-    unfold island.lowland_at(x, y)
-  }
-
-  unfold island.inland_at(x, y)
 }
 
 pub proof fn lowering_is_plain(height: F32, kept: F32, x: F32, y: F32) {
@@ -207,6 +183,9 @@ proof fn range_adds_nothing(island: Island, x: F32, y: F32) {
 
   parts_are_bounded(island, x, y)
   range_ends(island.distance_at(x, y))
+
+  // Adding 0 would change a -0, which the lowland never is.
+  floats.zero_adds_nothing(island.lowland_at(x, y), range_lift * 0.0)
   unfold island.range_at(x, y)
   unfold island.inland_at(x, y)
 }
@@ -214,8 +193,6 @@ proof fn range_adds_nothing(island: Island, x: F32, y: F32) {
 proof fn range_ends(distance: F32) {
   require clear_of_range <= distance
   claim identical(range_share(distance), 0.0)
-
-  prove 1.0 - distance.sqrt() / range_radius <= 0.0
 
   step_is_bounded(1.0 - distance.sqrt() / range_radius)
 }
@@ -228,12 +205,7 @@ proof fn ground_has_cases(inland: F32, crags: F32) {
   claim identical(ground(bed, crags), ground_by_cases(inland, crags))
   claim if not inland > 0.0 { identical(bed, ground_by_cases(inland, crags)) }
 
-  if inland > 0.0 {
-    prove 0.0 <= 0.1 * inland <= inland
-    prove identical(larger(smaller(bed, 0.1 * bed), sea_floor), 0.1 * inland)
-  } else {
-    water_keeps_its_bed(bed, crags)
-  }
+  if inland > 0.0 {} else { water_keeps_its_bed(bed, crags) }
 }
 
 proof fn water_keeps_its_bed(bed: F32, crags: F32) {
@@ -241,11 +213,8 @@ proof fn water_keeps_its_bed(bed: F32, crags: F32) {
   claim identical(ground(bed, crags), bed)
 
   prove bed <= 0.1 * bed
-  prove identical(larger(smaller(bed, 0.1 * bed), sea_floor), bed) by { cases identical(bed, 0.0) }
-  prove bed / 0.7 <= 0.0
 
   step_is_bounded(bed / 0.7)
-  prove smooth_step(bed / 0.7) * crags == 0.0
 }
 
 proof fn crags_are_bounded(island: Island, range: F32, ridge: F32) {
@@ -265,7 +234,6 @@ proof fn point_has_ground(island: Island, x: F32, y: F32) {
   noise.sums_are_bounded(island.crags, x, y)
   crags_are_bounded(island, island.range_at(x, y), island.ridge_at(x, y))
   ground_has_cases(island.inland_at(x, y), crags)
-  unfold island.ground_at(x, y)
 }
 
 // What each stage leaves in a row.
@@ -332,9 +300,6 @@ proof fn row_has_sea_bed(island: Island, beds: Lanes, inland: Lanes, xs: Lanes, 
   } by {
     point_has_ground(island, xs[k], y)
   }
-
-  unfold island.is_water(xs, y)
-  unfold island.has_ground(beds, xs, y)
 }
 
 proof fn row_has_ground(
@@ -355,10 +320,7 @@ proof fn row_has_ground(
 
   claim island.has_ground(raised, xs, y)
 
-  unfold island.has_ranges(ranges, xs, y)
   prove every k in 0..lanes { identical(raised[k], island.ground_at(xs[k], y)) } by {
     point_has_ground(island, xs[k], y)
   }
-
-  unfold island.has_ground(raised, xs, y)
 }

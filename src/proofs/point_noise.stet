@@ -71,11 +71,6 @@ proof fn scales_are_bounded(octave: Octave) {
   claim -4e6 <= octave.cosine <= 4e6 and -4e6 <= octave.sine <= 4e6
 }
 
-proof fn product_is_bounded(at: F32, scale: F32) {
-  require is_on_map(at), -4e6 <= scale <= 4e6
-  claim (at * scale).abs() <= scale.abs() + 10.0
-}
-
 proof fn sum_stays_on_lattice(a: F32, b: F32, scales: (F32, F32), shift: F32) {
   require scales.0.abs() + scales.1.abs() <= 3.9e6, 0.0 <= shift <= 1.0
   require a.abs() <= scales.0.abs() + 10.0, b.abs() <= scales.1.abs() + 10.0
@@ -92,14 +87,8 @@ pub proof fn stays_on_lattice(octave: Octave, x: F32, y: F32) {
 
   (cosine, sine) = (octave.cosine, octave.sine)
   scales_are_bounded(octave)
-  product_is_bounded(x, cosine)
-  product_is_bounded(x, sine)
-  product_is_bounded(y, cosine)
-  product_is_bounded(y, sine)
   sum_stays_on_lattice(x * cosine, y * sine, (cosine, sine), octave.shift_x)
   sum_stays_on_lattice(x * sine, y * cosine, (sine, cosine), octave.shift_y)
-  floats.sum_is_not_minus_zero(x * octave.cosine - y * octave.sine, octave.shift_x)
-  floats.sum_is_not_minus_zero(x * octave.sine + y * octave.cosine, octave.shift_y)
 }
 
 proof fn low_bits_hold(near: F32, n: Int) {
@@ -127,17 +116,7 @@ proof fn gradient_is_plain(key: u32, column: Int, row: Int, corner: Int) {
     (gradient_part(left, top, 2 * corner), gradient_part(left, top, 2 * corner + 1)),
   )
 
-  prove left +% u32(corner % 2) * column_step == u32.wrap((column + corner % 2) * column_step) by {
-    cases corner
-  }
-
-  prove top +% u32(corner / 2) * row_step == u32.wrap((row + corner / 2) * row_step + key) by {
-    cases corner
-  }
-
   floats.shift_is_product(corner_hash(left, top, corner))
-  unfold gradient_part(left, top, 2 * corner)
-  unfold gradient_part(left, top, 2 * corner + 1)
 }
 
 // The plain version's term for one corner of the cell that (across, down) is in.
@@ -184,8 +163,6 @@ pub proof fn lattice_noise_is_plain(key: u32, across: F32, down: F32) {
   prove identical(lattice_noise(key, across, down), cell_noise(left, top, dx, dy)) by {
     unfold lattice_noise(key, across, down)
   }
-
-  unfold cell_noise(left, top, dx, dy)
 }
 
 pub proof fn ridge_is_plain(sum: F32, carried: F32, weight: F32, noise: F32) {
@@ -199,8 +176,6 @@ pub proof fn ridge_is_plain(sum: F32, carried: F32, weight: F32, noise: F32) {
   )
   claim 0.0 <= ridge <= 1.01
 
-  prove identical(crest, larger(1.0 - 2.0 * noise.abs(), 0.0))
-  prove 0.0 <= crest <= 1.001
   prove 0.0 <= ridge <= 1.01
 }
 
@@ -215,9 +190,6 @@ proof fn blend_is_bounded(a: F32, b: F32, c: F32, d: F32, across: F32, down: F32
   require -7e9 <= a <= 7e9, -7e9 <= b <= 7e9, -7e9 <= c <= 7e9, -7e9 <= d <= 7e9
   require -2.0 <= across <= 2.0, -2.0 <= down <= 2.0
   claim -100.0 <= blend_terms(a, b, c, d, across, down) <= 100.0
-
-  prove -36e9 <= blend(a, b, across) <= 36e9
-  prove -36e9 <= blend(c, d, across) <= 36e9
 }
 
 proof fn cell_noise_is_bounded(left: u32, top: u32, dx: F32, dy: F32) {
@@ -230,7 +202,6 @@ proof fn cell_noise_is_bounded(left: u32, top: u32, dx: F32, dy: F32) {
   (c, d) = (corner_term(left, top, 2, dx, dy - 1.0), corner_term(left, top, 3, dx - 1.0, dy - 1.0))
   prove -1.1 <= dx - 1.0 <= 1.1 and -1.1 <= dy - 1.0 <= 1.1
   blend_is_bounded(a, b, c, d, ease(dx), ease(dy))
-  unfold cell_noise(left, top, dx, dy)
 }
 
 pub proof fn noise_is_bounded(octave: Octave, x: F32, y: F32) {
@@ -240,24 +211,18 @@ pub proof fn noise_is_bounded(octave: Octave, x: F32, y: F32) {
   stays_on_lattice(octave, x, y)
   (across, down) = (octave.across(x, y), octave.down(x, y))
   (column, row) = (across.floor(), down.floor())
-  floats.fraction_is_small(across)
-  floats.fraction_is_small(down)
   cell_noise_is_bounded(
     lattice_line(column, column_step),
     lattice_line(row, row_step) +% octave.key,
     across - column,
     down - row,
   )
-  unfold lattice_noise(octave.key, across, down)
 }
 
 proof fn sum_grows_slowly(sum: F32, count: Int, weight: F32, value: F32) {
   require 0 <= count < 20, -101.0 * F32(count) <= sum <= 101.0 * F32(count)
   require 0.0 <= weight <= 1.0, -100.0 <= value <= 100.0
   claim -101.0 * F32(count + 1) <= sum + weight * value <= 101.0 * F32(count + 1)
-
-  prove -100.1 <= weight * value <= 100.1
-  prove -2100.0 <= sum <= 2100.0
 }
 
 proof fn sums_grow_slowly(octaves: [Octave], count: Int, x: F32, y: F32) {

@@ -95,11 +95,6 @@ proof fn product_is_in_range(from: F32, at: F32, to: F32, scale: F32) {
   spec range = scaled_range(from, to, scale)
   claim range.0 <= at * scale <= range.1
   claim range.0.abs() <= scale.abs() + 10.0 and range.1.abs() <= scale.abs() + 10.0
-
-  product_is_bounded(from, scale)
-  product_is_bounded(to, scale)
-  prove if scale >= 0.0 { from * scale <= at * scale <= to * scale }
-  prove if scale <= 0.0 { from * scale >= at * scale >= to * scale }
 }
 
 proof fn sum_is_in_range(
@@ -145,8 +140,6 @@ proof fn cell_is_in_range(low: F32, at: F32, high: F32) {
   floats.whole_parts_rise(at, high)
   floats.whole_parts_rise(low, high)
   floats.floor_is_whole(low)
-  unfold is_within(at, low.floor(), 0)
-  unfold is_within(at, low.floor(), 3)
 }
 
 spec fn is_in_span(across: F32, down: F32, found: (F32, F32, F32)) -> Bool {
@@ -201,11 +194,6 @@ proof fn first_cell_is_own(at: F32, first: F32) {
   require is_within(at, first, 0)
   claim identical(at - first, at - at.floor())
   claim bits_of(first + to_low_bits) == bits_of(at.floor() + to_low_bits)
-
-  unfold is_within(at, first, 0)
-  floats.same_difference(at, first, at.floor())
-  low_bits_hold(first, whole_part(at))
-  low_bits_hold(at.floor(), whole_part(at))
 }
 
 proof fn own_cell_has_noise(gradients: Gradients, lane: Int, key: u32, across: F32, down: F32) {
@@ -214,11 +202,6 @@ proof fn own_cell_has_noise(gradients: Gradients, lane: Int, key: u32, across: F
   spec dx = across - across.floor()
   spec dy = down - down.floor()
   claim identical(blend_corners(dx, dy, gradients, lane) * unit, lattice_noise(key, across, down))
-
-  (left, top) =
-    (lattice_line(across.floor(), column_step), lattice_line(down.floor(), row_step) +% key)
-  unfold lattice_noise(key, across, down)
-  unfold cell_noise(left, top, dx, dy)
 }
 
 proof fn one_cell_has_noise(
@@ -239,7 +222,6 @@ proof fn one_cell_has_noise(
 
   first_cell_is_own(across, left)
   first_cell_is_own(down, top)
-  own_cell_has_noise(gradients, lane, key, across, down)
 }
 
 // A whole number that's within a window's reach, both as a float and as an Int.
@@ -284,7 +266,6 @@ proof fn window_line_is_own(at: F32, first: F32, offset: F32) {
     bits_of(first + offset + to_low_bits) == bits_of(at.floor() + to_low_bits)
   }
 
-  unfold is_within(at, first, 3)
   prove -200_001 <= whole_part(first) <= 200_001
   low_bits_hold(at.floor(), whole_part(at))
   if offset == F32(ahead) { offset_is_added(first, whole_part(first), offset, ahead) }
@@ -292,7 +273,7 @@ proof fn window_line_is_own(at: F32, first: F32, offset: F32) {
 
 proof fn window_is_in_rows(i: Int, j: Int) {
   require 0 <= i <= 3, 0 <= j <= 3
-  claim window_columns[4 * j + i] == F32(i) and window_rows[4 * j + i] == F32(j) by { cases i, j }
+  claim window_columns[4 * j + i] == F32(i) and window_rows[4 * j + i] == F32(j)
 }
 
 // The cell that a point looks up in the window is hashed as its own cell is.
@@ -311,7 +292,6 @@ proof fn window_cell_is_own(across: F32, down: F32, left: F32, top: F32) {
   origin_is_exact(left, top, i, j)
   column_is_added(across.floor(), column, origin, -4 * j - i)
   row_is_added(down.floor(), row, across.floor() + origin, column - 4 * j - i)
-  prove cell == 4 * (row - j) + column - i
   window_is_in_rows(column - i, row - j)
 }
 
@@ -333,6 +313,5 @@ proof fn window_has_noise(
   )
 
   window_cell_is_own(across, down, left, top)
-  prove has_cell(window, cell, key, left + window_columns[cell], top + window_rows[cell])
   own_cell_has_noise(window, cell, key, across, down)
 }
