@@ -2,6 +2,7 @@
 
 ## Open questions
 - SPEC.md doesn't say how much "open sea" is. Here it's the deepest water, with no land or shallows in it, over at least the outer 1% of the map on each side.
+- SPEC.md doesn't say how far toward their side the mountains have to be. The tests ask that the highest 2% of the map lie that way from the middle. Of a million islands, two with `--peaks hills` lay only one of the two ways that were wished, such as `41371 --octaves 7 --mountains southeast`. They're left so, since a mend would change every seed's island.
 
 ## Rules that must always hold
 1. The same seed and wishes always bring back the same island.

@@ -1,6 +1,6 @@
-// The plain point-by-point version of the heights, which the tests and src/exact hold the vector
-// code to. The command doesn't use it. It shares only data with that code, and has to stay that
-// way: a slip in a shared function would be in both.
+// The plain point-by-point version of the heights, which the vector code is held to. The command
+// doesn't use it. Its code shares only data with the vector code, and has to stay that way: a slip
+// in a shared function would be in both. The claims on both say that they give the same number.
 import ./noise { Octave, is_on_map }
 import ./terrain { Island, MapSize }
 import ./wishes { Region }

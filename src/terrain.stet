@@ -346,6 +346,7 @@ pub simd fn Island.tile_heights(
   top: Corner,
   rows: RowCount,
 ) -> Field {
+  // They're exactly those of `plain.height`, which claims to return `pixel_height` too.
   claim every row in 0..rows, k in 0..lanes {
     identical(result[row][k], @pixel_height(size, left + k, top + row))
   }
