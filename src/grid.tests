@@ -56,3 +56,9 @@ test "hex lines run halfway between the two nearest centers" (east: u8, south: u
 test "any grid covers from none to all of a pixel" (grid: Grid, column: u8, row: u8) {
   expect 0.0 <= grid.cover(256, column, row) <= 1.0
 }
+
+test "a thousand squares of 20 pixels have lines, and clear ground between them" {
+  grid = Grid { shape: :square, cells: 1000 }
+  expect grid.cover(20_000, 20, 10) > 0.5
+  expect grid.cover(20_000, 10, 10) == 0.0
+}
