@@ -62,3 +62,35 @@ test "a thousand squares of 20 pixels have lines, and clear ground between them"
   expect grid.cover(20_000, 20, 10) > 0.5
   expect grid.cover(20_000, 10, 10) == 0.0
 }
+
+type ManyCells = Int where 1 <= it <= 4000
+type CellPixels = Int where 8 <= it <= 4000
+
+test "however many cells there are, each has a clear middle and lines at its sides" (
+  shape: Shape,
+  cells: ManyCells,
+  width: CellPixels,
+  place: (u16, u16),
+) {
+  (column, row) = (Int(place.0) % cells, Int(place.1) % cells)
+  (x, y) = match shape {
+    :square => (F64(column) + 0.5, F64(row) + 0.5)
+    :hex => (F64(column) + 0.5 + 0.5 * F64(row % 2), (1.0 + 1.5 * F64(row)) / 3.0.sqrt())
+  }
+
+  grid = Grid { shape, cells }
+  sides = if shape is :hex { 6 } else { 4 }
+  expect grid.cover_at(width, x, y) == 0.0
+  for side in 0..sides {
+    angle = F64(360 * side / sides).to_radians()
+    expect grid.cover_at(width, x + 0.25 * angle.cos(), y + 0.25 * angle.sin()) == 0.0
+    expect grid.cover_at(width, x + 0.5 * angle.cos(), y + 0.5 * angle.sin()) > 0.25
+  }
+}
+
+// The cover of the pixel that holds a point, which is given in cells of `width` pixels.
+fn Grid.cover_at(self, width: Int, x: F64, y: F64) -> F32 {
+  column = (x * F64(width)).to_int() else panic("it's near the map")
+  row = (y * F64(width)).to_int() else panic("it's near the map")
+  @cover(@cells * width, column, row)
+}
