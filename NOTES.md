@@ -20,5 +20,6 @@
 - Any ground at or below sea level is water, so an island can have lakes. A map of only a few pixels may show no land.
 - The sun is in the northwest, and only land is shaded.
 - A grid covers the sea too, and starts at the northwest corner. Hexes stand on a point. `--cells` without `--grid` is refused.
+- A grid's lines are a thousandth of the map wide, or a tenth of a cell if that's less, but never under a pixel.
 - A file that's already there is replaced.
 - The limits on `--size` and `--octaves` are where 32-bit floats run out of precision.

@@ -63,6 +63,9 @@ pub const strip_rows = 32
 // within `reach` of its middle.
 pub type Lines { shape: Shape, cell: F64, reach: F64, rows: RowOffsets }
 
+// In pixels. It's a thousandth of the map or a tenth of a cell, whichever is less, but at least 1.
+fn Grid.line_width(self, size: Int) -> F64 { max(F64(size) / max(1000.0, 10.0 * F64(@cells)), 1.0) }
+
 pub fn Grid.lines(self, size: Int, top: Int) -> Lines {
   cell = F64(size) / F64(@cells)
   var rows = RowOffsets { even: [0.0; strip_rows], odd: [0.0; strip_rows] }
@@ -70,7 +73,7 @@ pub fn Grid.lines(self, size: Int, top: Int) -> Lines {
     (rows.even[i], rows.odd[i]) = down(@shape, (F64(top + i) + 0.5) / cell)
   }
 
-  Lines { shape: @shape, cell, reach: 0.5 * max(F64(size) / 1000.0, 1.0) + 0.5, rows }
+  Lines { shape: @shape, cell, reach: 0.5 * @line_width(size) + 0.5, rows }
 }
 
 const lane_middles: [F64; lanes] = tables.filled_by(k => F64(k) + 0.5)

@@ -69,7 +69,8 @@ fn line_distance(shape: Shape, x: F64, y: F64) -> F64 {
 pub fn grid_cover(grid: Grid, size: Int, column: Int, row: Int) -> F32 {
   cell = F64(size) / F64(grid.cells)
   pixels = cell * line_distance(grid.shape, (F64(column) + 0.5) / cell, (F64(row) + 0.5) / cell)
-  width = max(F64(size) / 1000.0, 1.0)
+  widths_across = if grid.cells <= 100 { 1000.0 } else { 10.0 * F64(grid.cells) }
+  width = max(F64(size) / widths_across, 1.0)
   F32((0.5 * width + 0.5 - pixels).clamp(0.0, 1.0))
 }
 
