@@ -8,7 +8,7 @@ import cpu/simd512
 import ./grid { Grid, Lines, strip_rows }
 import ./noise { Lanes, lanes, larger, smaller, zeros }
 import ./palette { Color, Pixel }
-import ./terrain { Block, Island, MapSize, is_border, sea_block, sea_floor }
+import ./terrain { Block, Island, MapSize, is_border, is_sea_floor, sea_block, sea_floor }
 
 pub data Picture { island: Island, size: MapSize, grid: Grid? = none }
 
@@ -237,6 +237,7 @@ fn Picture.paint_strip(self, top: Int, rows: StripRows, stride: Size, edit out: 
   strip.find_heights(0, edit blocks[0])
   for number in 0..@size.ceil_div(lanes) {
     invariant strip.has_open_border(number, blocks[number % 3])
+    invariant if strip.is_open_sea(number) { is_sea_floor(blocks[number % 3], strip.rows) }
     invariant every row in 0..rows {
       @shows_open_border(out, row * stride, top + row, min(number * lanes, @size))
     }
@@ -244,6 +245,8 @@ fn Picture.paint_strip(self, top: Int, rows: StripRows, stride: Size, edit out: 
     (left, west, here, east) = (number * lanes, (number + 2) % 3, number % 3, (number + 1) % 3)
     strip.find_heights(number + 1, edit blocks[east])
     if strip.is_open_sea(number) {
+      // No land or shallows are painted over. README.md relies on this, though no claim does.
+      prove is_sea_floor(blocks[here], strip.rows)
       colors = sea_colors
     } else {
       shade_block(blocks[west], blocks[here], blocks[east], rows, @size, edit colors)

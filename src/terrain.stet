@@ -530,6 +530,11 @@ pub type Block = [Lanes; 2 * tile_rows]
 
 pub const sea_block: Block = [[sea_floor; lanes]; 2 * tile_rows]
 
+// Whether a block is at the sea floor throughout its first `rows` rows.
+pub spec fn is_sea_floor(block: Block, rows: Int) -> Bool {
+  every row in 0..min(rows, 2 * tile_rows), k in 0..lanes { block[row][k] == sea_floor }
+}
+
 // Up to 34 rows of a map, from `top` on, in blocks from west to east.
 pub type Strip {
   island: read Island,
@@ -544,6 +549,9 @@ pub type Strip {
 pub fn Island.strip(self, size: MapSize, top: Corner, rows: Int) -> Strip {
   claim identical(result.island, self)
     and (result.size, result.top, result.rows) == (size, top, rows)
+
+  // Bad outlines would excuse any skipping, so it has to have those that the tests try.
+  claim identical(result.outlines, @outlines(size))
 
   outlines = @outlines(size)
   is_open = @find_open_sea(outlines, size, top)
@@ -589,12 +597,14 @@ pub spec fn Strip.has_open_border(self, number: Int, block: Block) -> Bool {
 pub simd fn Strip.find_heights(self, number: Int, edit block: Block) {
   claim @has_heights(number, 0, block) and @has_heights(number, 1, block)
   claim @has_open_border(number, block)
+  claim if @is_open_sea(number) { is_sea_floor(block, @rows) }
 
   simd512.enable()
   is_open = @skips(number)
   for half in 0..2 {
     invariant half < 1 or @has_heights(number, 0, block)
     invariant half < 2 or @has_heights(number, 1, block)
+    invariant if @is_open_sea(number) { is_sea_floor(block, half * tile_rows) }
 
     rows = min(tile_rows, @rows - half * tile_rows)
     if is_open[half] or rows < 1 {
