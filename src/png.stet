@@ -28,9 +28,18 @@ fn finish_chunk(take bytes: List<u8>) -> List<u8> {
 
 fn chunk(kind: Str, body: [u8]) -> List<u8> { finish_chunk(concat([start_chunk(kind), body])) }
 
-// Returns whichever neighbor is nearest to left + above - corner. This way of finding it needs no
-// more than a byte for any step.
+// The predictor as PNG defines it: the first of the neighbors that's nearest to a guess.
+spec fn nearest_neighbor(left: Int, above: Int, corner: Int) -> Int {
+  guess = left + above - corner
+  (to_left, to_above) = ((guess - left).abs(), (guess - above).abs())
+  least = min(min(to_left, to_above), (guess - corner).abs())
+  if to_left == least { left } else if to_above == least { above } else { corner }
+}
+
+// This way of finding it needs no more than a byte for any step.
 inline fn paeth(left: u8, above: u8, corner: u8) -> u8 {
+  claim result == nearest_neighbor(left, above, corner)
+
   (low, high) = (min(left, above), max(left, above))
   (to_low, to_high) = (high.saturating_sub(corner), corner.saturating_sub(low))
   nearer = if to_high <= to_low.saturating_sub(to_high) { high } else { corner }
