@@ -183,6 +183,16 @@ test "the high ground is where the mountains were wished" (
   if mountains is :center { expect max(east.abs(), south.abs()) <= 12 }
 }
 
+// One island's may stray further, as NOTES.md says.
+test "the high ground is nearest to the compass point that was wished, over a few islands" {
+  point = each(0..8)
+  wished = Wishes { mountains: Region.all[point], peaks: :hills }
+  places = ["a", "b", "c", "d"].map(seed => high_ground(Island(seed, 4, wished)))
+  (east, south) = (places.sum(place => place.0), places.sum(place => place.1))
+  bearing = F64(east).atan2(F64(-south)).to_degrees()
+  expect (bearing / 45.0).round().to_int()?.floor_mod(8) == point
+}
+
 fn summit(seed: Str, wished: Wishes) -> F32 {
   Island(seed, 4, wished).all_heights(24).flat_map(row => row).max() else panic("it has pixels")
 }
