@@ -31,3 +31,16 @@ wait $!
 # A pipe gets a larger map in several batches.
 "$PROGRAM" skull --size 1100 -o large.png
 "$PROGRAM" skull --size 1100 -o - | cmp - large.png
+
+# A run that's out of room partway through says so, and leaves just what was there.
+mkdir full
+cp map.png full/old.png
+ln -s old.png full/link.png
+for name in old.png link.png new.png; do
+  code=0
+  (ulimit -f 400 && exec "$PROGRAM" skull -o "full/$name") 2> message || code=$?
+  test "$code" = 1
+  grep -q "too large" message
+  cmp full/old.png map.png
+  test "$(ls -A full | tr '\n' ' ')" = "link.png old.png "
+done
