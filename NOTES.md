@@ -2,7 +2,10 @@
 
 ## Open questions
 - SPEC.md doesn't say how much "open sea" is. Here it's the deepest water, with no land or shallows in it, over at least the outer 1% of the map on each side.
-- SPEC.md doesn't say how far toward their side the mountains have to be. The tests ask that the highest 2% of the map lie that way from the middle. Of a million islands, two with `--peaks hills` lay only one of the two ways that were wished, such as `41371 --octaves 7 --mountains southeast`. They're left so, since a mend would change every seed's island.
+- SPEC.md doesn't say how far toward their side the mountains have to be. On about one island in 170, the highest 2% of the map lies nearer to the next compass point than to the wished one, as with `468688 --mountains north`, where it's in the northeast. They're left so, since a mend would change every seed's island.
+- Should a grid be refused if its cells are under about 3 pixels wide, as with `--size 400 --grid square --cells 400`? It's drawn now, and only tints the whole map. Refusing it would stop a small preview of a finely gridded map.
+- Should Ctrl-C remove the unfinished file? It now leaves a hidden `.NAME.….saving~` beside the map, until that name is next written. Removing it would have the run go on to the end of a batch of bands first.
+- Should `--size` stop lower? The largest needs 1.6 GB for each core and would take about two weeks, and rounding speckles its shading. No viewer is likely to open it, despite rule 6.
 
 ## Rules that must always hold
 1. The same seed and wishes always bring back the same island.

@@ -34,8 +34,9 @@ On four cores with AVX-512, the default map takes about 0.025 s and 5 MB of memo
 **Proved,** for every seed, wish and size. The proofs are about the source code, and about calls that return.
 - **A seed and wishes give the island that src/plain_island.stet says,** which has its own copy of each step and number. The two share only std's hashes, and the code that packs octaves into vectors, which is proved to keep them as they are.
 - **Every height that's worked out is the plain point-by-point version's, bit for bit.** That covers the three ways to sample an octave, the order of the octaves, and the shortcuts around the mountain range and the crags. It stops at the blocks that `Strip.find_heights` hands to the painter.
-- **A pixel that's skipped as open sea is open sea in the plain version too, if** its noise is within the bounds that were worked out for its tile. That the noise keeps to those bounds is only tested.
+- **A pixel that's skipped as open sea is open sea in the plain version too, if** its noise is within the bounds that were worked out for its tile. The painter fills a block with open sea only if all its heights are the sea floor's. That the noise keeps to those bounds is only tested.
 - **Each pixel on the border, or within 1% of the map's width of it, has the open sea's height and color.** With a grid, its red, green and blue may each be up to 30% of the way to the ink's. This doesn't rest on those bounds. It stops at the bytes that `Picture.paint_into` leaves, so getting them into the file is only tested.
+- **The filter's predictor is the one that PNG defines.** The rest of the filter, the compressor and the checksums are only tested.
 
 Two facts about exact rounding, in src/proofs/floats.stet, are shown by having the build try every number. Stet remarks that one of those is slow to work out, which takes about a second.
 
@@ -45,7 +46,8 @@ Two facts about exact rounding, in src/proofs/floats.stet, are shown by having t
 - The pixels equal the plain version's, on small generated maps, and on those whole maps and bands.
 - The compressor writes the plain version's bytes, and the files of nine maps and the poster are still those that the first version wrote. Only checksums like these would notice a change that's made to the command and to the plain versions alike.
 - The command line's seed and wishes are the ones that are drawn, and a larger map shows the same island.
-- On generated islands, land covers from a tenth to a half of the map, the high ground is where it was wished, and the peaks and coasts differ as their names say.
+- On generated islands, land covers from a tenth to a half of the map, the high ground is on the wished side of the middle, and each kind of peak is higher than the last. Over a few islands together, the high ground is nearest to the wished compass point, and each kind of coast is longer than the last.
+- A grid's cells have clear middles and lines at their sides, if they're at least 8 pixels wide.
 - Water and land keep their own colors under shading and a grid.
 - The PNG reads back as it was painted, and Python's zlib reads the poster and a full-sized map, which is drawn in under 10 s.
 - A file, a link and a pipe get the same bytes.
