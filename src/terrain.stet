@@ -603,7 +603,7 @@ pub simd fn Strip.find_heights(self, number: Int, edit block: Block) {
   is_open = @skips(number)
   for half in 0..2 {
     invariant half < 1 or @has_heights(number, 0, block)
-    invariant half < 2 or @has_heights(number, 1, block)
+    invariant half < 2 or @has_heights(number, 1, block)  // Each tile is right after its turn.
     invariant if @is_open_sea(number) { is_sea_floor(block, half * tile_rows) }
 
     rows = min(tile_rows, @rows - half * tile_rows)

@@ -174,7 +174,6 @@ proof fn lowland_is_at_most(island: Island, limits: Limits, x: F32, y: F32) {
   near =
     (limits.x.distance(0.0), limits.y.distance(0.0), bent_xs.distance(0.0), bent_ys.distance(0.0))
   lowland_falls(island, near, (x, y, bent_x, bent_y), limits.relief, rolling_at(island.land, x, y))
-  unfold island.lowland_at(x, y)
 }
 
 proof fn size_is_least(bounds: Bounds, value: F32) {

@@ -186,8 +186,6 @@ proof fn range_adds_nothing(island: Island, x: F32, y: F32) {
 
   // Adding 0 would change a -0, which the lowland never is.
   floats.zero_adds_nothing(island.lowland_at(x, y), range_lift * 0.0)
-  unfold island.range_at(x, y)
-  unfold island.inland_at(x, y)
 }
 
 proof fn range_ends(distance: F32) {
