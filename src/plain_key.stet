@@ -1,5 +1,6 @@
 // The plain version of the key, which the tests and src/exact hold the command's to. Like
 // plain.stet, it shares only data with that code, and the command doesn't use it.
+import ./bodies { Body }
 import ./grid { Grid, Shape }
 
 // Where a cell's center is, in widths of a cell.
@@ -28,4 +29,52 @@ pub fn name_at(grid: Grid, size: Int, column: Int, row: Int) -> Int {
   }
 
   name
+}
+
+// Returns the pixels that are joined to `start`, and marks them as seen.
+fn flood(heights: [F32], size: Int, start: Int, edit is_seen: [Bool]) -> List<Int> {
+  is_land = heights[start] > 0.0
+  var found: List<Int> = [start], done = 0
+  is_seen[start] = true
+  while done < found.size {
+    (x, y) = (found[done] % size, found[done] / size)
+    done += 1
+    for row in max(y - 1, 0)..min(y + 2, size) {
+      for column in max(x - 1, 0)..min(x + 2, size) {
+        next = row * size + column
+        is_joined = (heights[next] > 0.0) == is_land and (is_land or row == y or column == x)
+        if is_joined and not is_seen[next] {
+          is_seen[next] = true
+          found.push(next)
+        }
+      }
+    }
+  }
+
+  found
+}
+
+// Returns each pixel's body, in reading order.
+pub fn bodies_of(heights: [F32], size: Int) -> List<Body> {
+  var is_seen = List.filled(heights.size, false), result = List.filled(heights.size, Body.pond)
+  var isles = List<List<Int>>()
+  for start, height in heights {
+    if is_seen[start] { continue }
+    pixels = flood(heights, size, start, edit is_seen)
+    if height > 0.0 {
+      isles.push(pixels)
+    } else if pixels.any(at => [at % size, at / size].any(i => i == 0 or i == size - 1)) {
+      for at in pixels { result[at] = :sea }
+    } else if pixels.size >= 100 {
+      for at in pixels { result[at] = :lake }
+    }
+  }
+
+  for i, isle in isles {
+    larger = isles.count(other => other.size > isle.size)
+    equal_and_earlier = isles[..i].count(other => other.size == isle.size)
+    for at in isle { result[at] = :isle(1 + larger + equal_and_earlier) }
+  }
+
+  result
 }
