@@ -2,6 +2,8 @@
 // plain.stet, it shares only data with that code, and the command doesn't use it.
 import ./bodies { Body }
 import ./grid { Grid, Shape }
+import ./plain
+import ./terrain { Island, MapSize }
 
 // Where a cell's center is, in widths of a cell.
 fn center(shape: Shape, column: Int, row: Int) -> (F64, F64) {
@@ -77,4 +79,68 @@ pub fn bodies_of(heights: [F32], size: Int) -> List<Body> {
   }
 
   result
+}
+
+// It counts up to the answer, from a foot or two below.
+fn feet(height: F32) -> Int {
+  var feet = (height * 10_000.0).to_int_clamped(0, 1_000_000) - 1
+  while F64(feet) < F64(height) * 10_000.0 { feet += 1 }
+  feet
+}
+
+// Each kind, and the feet that it's above.
+const kinds: List<(Text, Int)> = [
+  ("beach", 0),
+  ("plains", 130),
+  ("forest", 900),
+  ("hills", 2400),
+  ("mountains", 4200),
+  ("snow", 7200),
+]
+
+fn line(name: Int, heights: [F32], bodies: [Body]) -> Text {
+  land = heights.filter(height => height > 0.0).map(feet)
+  (has_sea, has_lake) = (bodies.has(:sea), bodies.has(:lake))
+  if land.is_empty() and not has_lake { return "" }
+  water = ["none", "sea", "lake", "both"][Int(has_sea) + 2 * Int(has_lake)]
+  summit = land.max() else return "{name.zero_pad(4)},water,0,,{water},\n"
+
+  var terrain = "", most = 0
+  for i, (kind, above) in kinds {
+    count = land.count(at => at > above and (i == kinds.size - 1 or at <= kinds[i + 1].1))
+    if count >= most { (terrain, most) = (kind, count) }
+  }
+
+  var percent = 0
+  while percent * heights.size < 100 * land.size { percent += 1 }
+
+  numbers = bodies.filter_map(body => if body is :isle(number) { some(number) } else { none })
+  var isle = 0, largest = 0
+  for number in Set.of(numbers).keys().sorted() {
+    count = numbers.count(other => other == number)
+    if count > largest { (isle, largest) = (number, count) }
+  }
+
+  "{name.zero_pad(4)},{terrain},{percent},{summit},{water},{isle}\n"
+}
+
+// The key of a map that's `size` pixels square, with these heights in reading order.
+pub fn text_of(grid: Grid, size: Int, heights: [F32]) -> Text {
+  bodies = bodies_of(heights, size)
+  var by_name = Map<Int, List<Int>>(), csv = "cell,terrain,land,summit,water,isle\n"
+  for at in 0..heights.size {
+    by_name.get_or_insert(name_at(grid, size, at % size, at / size), []).push(at)
+  }
+
+  for name in by_name.keys().sorted() {
+    pixels = by_name.get(name) else panic("it's one of the keys")
+    csv.add(line(name, pixels.map(at => heights[at]), pixels.map(at => bodies[at])))
+  }
+
+  csv
+}
+
+pub fn text(island: Island, grid: Grid, size: MapSize) -> Text {
+  heights = List.filled_by(size * size, at => plain.height(island, size, at % size, at / size))
+  text_of(grid, size, heights)
 }
