@@ -91,7 +91,6 @@ fn text_of(grid: NamedGrid, size: MapSize, heights: [F32]) -> Text {
   csv
 }
 
-// Only tests pass another size.
-pub fn text(island: Island, grid: NamedGrid, size: MapSize = map_size) -> Text {
+pub fn text(island: Island, grid: NamedGrid, size: MapSize) -> Text {
   text_of(grid, size, island.heights(size, 0, size).join([]))
 }

@@ -1,17 +1,22 @@
-// island SEED --out FILE [OPTIONS]
+// island SEED [--out FILE] [--key FILE] [OPTIONS]
 import cli
 import io
+import ./cells { most_cells }
 import ./grid { CellCount, Grid, Shape }
+import ./key
 import ./noise { OctaveCount }
 import ./output
 import ./picture { Picture }
 import ./terrain { Island, MapSize }
 import ./wishes { Coast, Peaks, Region, Wishes }
 
+const usual_cells = 25
+
 // Draws an island map for a tabletop game, as a PNG.
 data Options {
   seed: Text,                // any word, phrase or number
-  out: cli.FileOrDash,       // where to write the map
+  out: cli.FileOrDash?,      // where to write the map, which is needed unless there's a key
+  key: cli.FileOrDash?,      // where to write a key to the grid's cells, as CSV
   mountains: Region?,        // where the mountains are, if the seed isn't to choose
   peaks: Peaks = :high,      // how high they are
   coast: Coast = :natural,   // how broken the shore is
@@ -19,11 +24,16 @@ data Options {
   cells: CellCount?,         // how many of its cells fit across the map (25 by default)
   size: MapSize = 2000,      // the map's width and height
   octaves: OctaveCount = 8,  // how many layers of ever finer detail
-} where cells is none or grid is not none, "--cells needs --grid"
+}
+  where out is not none or key is not none, "--out is needed",
+    cells is none or grid is not none, "--cells needs --grid",
+    key is none or grid is not none, "--key needs --grid",
+    key is none or (cells else usual_cells) <= most_cells, "--key needs --cells of at most 80"
 
 Options is cli.Cli {
   seed as "SEED",
   out as "-o --out FILE",
+  key as "--key FILE",
   mountains as "--mountains",
   peaks as "--peaks",
   coast as "--coast",
@@ -33,16 +43,39 @@ Options is cli.Cli {
   octaves as "--octaves N"
 }
 
-fn main() -> u8 {
+fn main() -> u8 { run(key.map_size) }
+
+// The tests pass a smaller size, as they aren't optimized.
+fn run(key_size: MapSize) -> u8 {
   options = cli.read<Options>("island") catch e { return cli.report(e) }
   wished = Wishes { coast: options.coast, mountains: options.mountains, peaks: options.peaks }
   map = Picture {
     island: Island(options.seed, options.octaves, wished),
     size: options.size,
-    grid: options.grid.map(shape => Grid { shape, cells: options.cells else 25 }),
+    grid: options.grid.map(shape => Grid { shape, cells: options.cells else usual_cells }),
   }
 
-  output.write(map, options.out.path()) catch e { return io.report(1, "island: {e}") }
+  if options.out is some(out)
+      and options.key is some(key_file)
+      and output.is_same_place(out.path(), key_file.path()) {
+    return cli.report(cli.invalid("island", "--out and --key can't go to the same place"))
+  }
+
+  write_files(options, map, key_size) catch e { return io.report(1, "island: {e}") }
 
   0
+}
+
+// The map is written while the key's file is open, so neither changes unless both can be opened.
+fn write_files(options: Options, map: Picture, key_size: MapSize) {
+  key_file = options.key else return write_map(options, map)
+  csv = key.text(map.island, map.grid else panic("--key needs --grid"), key_size)
+  io.save_or_print(key_file.path(), add => {
+    write_map(options, map)
+    add(csv)
+  })
+}
+
+fn write_map(options: Options, map: Picture) {
+  if options.out is some(out) { output.write(map, out.path()) }
 }

@@ -5,7 +5,14 @@ import server/scenarios {
 import ./decoding { read_png }
 
 fn with_tool(scene: fn()) {
-  scenarios.run(main, autostart: false, files: [("old.png", "last week's map")], scene)
+  scenarios.run(main, autostart: false, files: old_files, scene)
+}
+
+const old_files: [(Str, [u8])] = [("old.png", "last week's map"), ("old.csv", "last week's key")]
+
+// test/keys.py has keys of the real size.
+fn with_small_keys(scene: fn()) {
+  scenarios.run(() => run(12), autostart: false, files: old_files, scene)
 }
 
 // Returns the pixels of the map that these arguments draw.
@@ -68,6 +75,11 @@ table Mistake | arguments: Str {
   no_grid     | "skull -o old.png --cells 10"
   no_cells    | "skull -o old.png --grid hex --cells 0"
   too_fine    | "skull -o old.png --octaves 21"
+  bare_key    | "skull -o old.png --key old.csv"
+  fine_key    | "skull -o old.png --key old.csv --grid hex --cells 81"
+  both_print  | "skull -o - --key - --grid hex"
+  same_file   | "skull -o old.png --key ./old.png --grid hex"
+  same_name   | "skull -o new --key ./new --grid hex"
 }
 
 test "a mistake on the command line is refused, and nothing is written" with scenarios {
@@ -76,8 +88,14 @@ test "a mistake on the command line is refused, and nothing is written" with sce
     refusal = run_command(mistake.arguments)
     expect refusal.exit_code == 2
     expect refusal.stderr.starts_with("island: ")
-    expect read_file("old.png") == "last week's map"
+    expect refusal.stdout == "" and read_file("new") is none
+    expect_old_files()
   })
+}
+
+fn expect_old_files() {
+  expect read_file("old.png") == "last week's map"
+  expect read_file("old.csv") == "last week's key"
 }
 
 test "a file that can't be written is reported" with scenarios {
@@ -89,4 +107,50 @@ test "a file that can't be written is reported" with scenarios {
 
 test "whatever fails, the file is the old map or the new one" with scenarios {
   with_tool(() => check_all_or_nothing("skull --size 8 -o old.png"))
+}
+
+test "the key is the seed's, at any size, and leaves the map as it is" with scenarios {
+  with_small_keys(() => {
+    wishes = "skull --octaves 3 --coast ragged --grid hex --cells 3"
+    island = Island("skull", 3, Wishes { coast: :ragged })
+    csv = key.text(island, Grid { shape: :hex, cells: 3 }, 12)
+    expect run_command("{wishes} --key -") == CommandResult { stdout: csv }
+    expect draw("{wishes} --size 5 --key old.csv") == draw("{wishes} --size 5")
+    expect read_file("old.csv") == csv
+  })
+}
+
+test "if either file can't be opened, neither changes and no key is printed" with scenarios {
+  files = each(
+    "-o old.png --key lost/a",
+    "-o lost/a --key old.csv",
+    "-o lost/a --key -",
+    "-o - --key lost/a",
+  )
+  with_small_keys(() => {
+    expect run_command("skull --size 8 --grid hex {files}")
+      == CommandResult { exit_code: 1, stderr: "island: \"lost/a\": no such file or folder\n" }
+    expect_old_files()
+  })
+}
+
+test "whatever fails, the key is the old one or the new one" with scenarios {
+  with_small_keys(() => check_all_or_nothing("skull --octaves 1 --grid hex --key old.csv"))
+}
+
+test "whatever fails, each of the two files is whole, old or new" with scenarios {
+  with_small_keys(() => {
+    wishes = "skull --size 8 --octaves 1 --grid hex"
+    expect run_command("{wishes} -o new.png --key new.csv") == CommandResult {}
+    var exit_code = 1
+    simulate(() => {
+      exit_code = run_command("{wishes} -o old.png --key old.csv").exit_code
+    })
+
+    for (name, before) in old_files {
+      now = read_file_bytes(name) else panic("{name} is gone")
+      expect now == read_file_bytes(name.replace("old", "new"))
+        or (now == before and exit_code != 0)
+    }
+  })
 }

@@ -81,3 +81,18 @@ pub fn write(map: Picture, to: Path?) {
     )
   })
 }
+
+// Whether two outputs lead to one file, which needn't exist yet. With no path, it's wherever
+// standard output goes. If that can't be told of a path, its save will report any trouble.
+pub fn is_same_place(first: Path?, second: Path?) -> Bool {
+  if first is none and second is none { return true }
+
+  (a, b) = (first else "/dev/stdout", second else "/dev/stdout")
+  (io.is_same_file(a, b) or is_same_name(a, b)) catch _ { false }
+}
+
+// A save follows a link even if there's nothing at its end.
+fn is_same_name(first: Path, second: Path) -> Bool {
+  (a, b) = (file_details.resolve_link(first), file_details.resolve_link(second))
+  io.is_within(a, b) and io.is_within(b, a)
+}

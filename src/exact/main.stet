@@ -1,11 +1,13 @@
-// Compares the heights and pixels of large maps with the plain versions', bit for bit. The tests in
-// src/ run vector code a lane at a time, and this runs the real instructions.
+// Compares the heights, pixels and keys of large maps with the plain versions', bit for bit. The
+// tests in src/ run vector code a lane at a time, and this runs the real instructions.
 import parallel
 import random
 import /src/grid { Grid, Shape }
+import /src/key
 import /src/noise { OctaveCount, lanes, tile_rows }
 import /src/picture { Picture }
 import /src/plain
+import /src/plain_key
 import /src/plain_picture
 import /src/terrain { Island, MapSize, sea_block }
 import /src/wishes { Coast, Peaks, Wishes }
@@ -79,6 +81,12 @@ fn are_strips_exact() -> Bool {
   wrong == 0 and skipped > 1000 and with_land > 1000
 }
 
+fn is_key_exact(island: Island, grid: Grid) -> Bool {
+  is_same = key.text(island, grid, 2000) == plain_key.text(island, grid, 2000)
+  Console.print("key to {grid}: {if is_same { "the same" } else { "it differs" }}")
+  is_same
+}
+
 fn map_of(
   seed: Str,
   octaves: OctaveCount,
@@ -104,6 +112,10 @@ fn main() -> u8 {
     is_exact("poster", map_of("poster", 10, northern, 10_800, hexes), rows: 34, apart: 1000),
     is_exact("huge", map_of("huge", 20, wild, 200_003, squares), rows: 2, apart: 60_000),
     are_strips_exact(),
+    is_key_exact(Island("fine", 12, wild), Grid { shape: :hex, cells: 80 }),
+
+    // These lines go through pixels' centers.
+    is_key_exact(Island("Skull Rock", 8, northern), Grid { shape: :square, cells: 32 }),
   ]
 
   if results.has(false) { 1 } else { 0 }
