@@ -19,6 +19,15 @@ fn halves_east(shape: Shape, column: Int, row: Int) -> Int {
   if shape is :hex and row % 2 == 0 { 2 * column } else { 2 * column - 1 }
 }
 
+// Where a cell's center is, in widths of a cell from the map's northwest corner.
+pub fn center_x(shape: Shape, cell: Cell) -> F64 {
+  0.5 * F64(halves_east(shape, cell.column, cell.row))
+}
+
+pub fn center_y(shape: Shape, row: Int) -> F64 {
+  if shape is :hex { (1.5 * F64(row) - 0.5) / 3.0.sqrt() } else { F64(row) - 0.5 }
+}
+
 // The column of a row of hexes that's nearest to `x`, where half a cell is `half` long.
 fn hex_column(x: Int, row: Int, half: Int) -> Int {
   (if row % 2 == 0 { x + half } else { x + 2 * half }) / (2 * half)

@@ -4,6 +4,7 @@ import io
 import ./cells { most_cells }
 import ./grid { CellCount, Grid, Shape }
 import ./key
+import ./labels { least_cell_pixels }
 import ./noise { OctaveCount }
 import ./output
 import ./picture { Picture }
@@ -22,13 +23,17 @@ data Options {
   coast: Coast = :natural,   // how broken the shore is
   grid: Shape?,              // draw a playing grid
   cells: CellCount?,         // how many of its cells fit across the map (25 by default)
+  labels: Bool,              // print each cell's name on the map
   size: MapSize = 2000,      // the map's width and height
   octaves: OctaveCount = 8,  // how many layers of ever finer detail
 }
-  where out is not none or key is not none, "--out is needed",
+  where not labels or out is not none, "--labels needs --out",
+    out is not none or key is not none, "--out is needed",
     cells is none or grid is not none, "--cells needs --grid",
     key is none or grid is not none, "--key needs --grid",
-    key is none or (cells else usual_cells) <= most_cells, "--key needs --cells of at most 80"
+    key is none or (cells else usual_cells) <= most_cells, "--key needs --cells of at most 80",
+    not labels or grid is not none, "--labels needs --grid",
+    not labels or (cells else usual_cells) <= most_cells, "--labels needs --cells of at most 80"
 
 Options is cli.Cli {
   seed as "SEED",
@@ -39,8 +44,25 @@ Options is cli.Cli {
   coast as "--coast",
   grid as "--grid",
   cells as "--cells N",
+  labels as "--labels",
   size as "--size PIXELS",
   octaves as "--octaves N"
+}
+
+// Finds the mistakes that a `where` can't word, or can't see.
+fn Options.refusal(self) -> LogLine? {
+  if @labels {
+    least = least_cell_pixels * (@cells else usual_cells)
+    if @size < least {
+      return "--labels needs cells at least 40 pixels wide, so use --size {least} or more"
+    }
+  }
+
+  if @out is some(out) and @key is some(key) and output.is_same_place(out.path(), key.path()) {
+    return "--out and --key can't go to the same place"
+  }
+
+  none
 }
 
 fn main() -> u8 { run(key.map_size) }
@@ -48,17 +70,14 @@ fn main() -> u8 { run(key.map_size) }
 // The tests pass a smaller size, as they aren't optimized.
 fn run(key_size: MapSize) -> u8 {
   options = cli.read<Options>("island") catch e { return cli.report(e) }
+  if options.refusal() is some(reason) { return cli.report(cli.invalid("island", reason)) }
+
   wished = Wishes { coast: options.coast, mountains: options.mountains, peaks: options.peaks }
   map = Picture {
     island: Island(options.seed, options.octaves, wished),
     size: options.size,
     grid: options.grid.map(shape => Grid { shape, cells: options.cells else usual_cells }),
-  }
-
-  if options.out is some(out)
-      and options.key is some(key_file)
-      and output.is_same_place(out.path(), key_file.path()) {
-    return cli.report(cli.invalid("island", "--out and --key can't go to the same place"))
+    has_labels: options.labels,
   }
 
   write_files(options, map, key_size) catch e { return io.report(1, "island: {e}") }

@@ -40,6 +40,19 @@ test "a grid has the shape and the cells that were asked for" with scenarios {
   })
 }
 
+test "labels are printed on cells of 40 pixels, and a smaller map is told that size"
+    with scenarios {
+  with_tool(() => {
+    grid = Grid { shape: :hex, cells: 1 }
+    expect draw("skull --size 40 --octaves 1 --grid hex --cells 1 --labels")
+      == Picture { island: Island("skull", 1), size: 40, grid, has_labels: true }.paint(0, 40)
+    expect run_command("Lull --grid hex --labels --size 999 -o map.png") == CommandResult {
+      exit_code: 2,
+      stderr: "island: --labels needs cells at least 40 pixels wide, so use --size 1000 or more (see --help)\n",
+    }
+  })
+}
+
 test "the file's border is open sea, which shows through any grid" with scenarios {
   (lines, palest) = each(
     ("", [u8(0x1b), 0x45, 0x6e]),
@@ -77,6 +90,11 @@ table Mistake | arguments: Str {
   too_fine    | "skull -o old.png --octaves 21"
   bare_key    | "skull -o old.png --key old.csv"
   fine_key    | "skull -o old.png --key old.csv --grid hex --cells 81"
+  bare_labels | "skull -o old.png --labels"
+  fine_labels | "skull -o old.png --labels --grid hex --cells 9000000000000000000"
+  cells_81    | "skull -o old.png --labels --grid hex --cells 81 --size 4000"
+  tiny_labels | "skull -o old.png --key old.csv --labels --grid square --cells 51"
+  no_map      | "skull --key old.csv --labels --grid hex"
   both_print  | "skull -o - --key - --grid hex"
   same_file   | "skull -o old.png --key ./old.png --grid hex"
   same_name   | "skull -o new --key ./new --grid hex"

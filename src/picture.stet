@@ -5,12 +5,15 @@ part proofs/border
 import masks
 import cpu/simd
 import cpu/simd512
+import ./cells
 import ./grid { Grid, Lines, strip_rows }
+import ./labels
 import ./noise { Lanes, lanes, larger, smaller, zeros }
 import ./palette { Color, Pixel }
 import ./terrain { Block, Island, MapSize, is_border, is_sea_floor, sea_block, sea_floor }
 
-pub data Picture { island: Island, size: MapSize, grid: Grid? = none }
+pub data Picture { island: Island, size: MapSize, grid: Grid? = none, has_labels: Bool = false }
+  where not has_labels or (grid is some(named) and named.cells <= cells.most_cells)
 
 // How much the ground rises from one pixel to the next, going east and going south.
 data Slope { east: F32, south: F32 }
@@ -282,6 +285,12 @@ pub fn Picture.paint_into(self, top: Int, bottom: Int, stride: Size, edit out: [
       if row >= done {
         prove @shows_open_border(out[done * stride..], (row - done) * stride, top + row, @size)
       }
+    }
+  }
+
+  if @has_labels and @grid is some(named) {
+    for row in 0..bottom - top {
+      labels.print_row(named, @size, top + row, edit out[row * stride..row * stride + 3 * @size])
     }
   }
 }

@@ -73,6 +73,22 @@ test "pixels are exactly the plain version's" (
   expect map.paint(0, size) == plain_picture.paint(map, 0, size)
 }
 
+type CellsAcross = Int where 1 <= it <= 3
+type CellPixels = Int where 40 <= it <= 50
+
+test "labeled pixels are exactly the plain version's, in any band" (
+  seed: Text,
+  shape: grid.Shape,
+  across: CellsAcross,
+  width: CellPixels,
+  at: u8,
+) {
+  (size, lines) = (across * width + Int(at) % across, Grid { shape, cells: across })
+  map = Picture { island: Island(seed, 1), size, grid: lines, has_labels: true }
+  top = Int(at) % (size - 35)
+  expect map.paint(top, top + 36) == plain_picture.paint(map, top, top + 36)
+}
+
 test "bands join with no seam" (seed: Text, wished: Wishes, size: SmallSize, lines: Grid?, at: u8) {
   map = Picture { island: Island(seed, 4, wished), size, grid: lines }
   cut = 1 + Int(at) % (size - 1)

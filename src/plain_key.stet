@@ -6,7 +6,7 @@ import ./plain
 import ./terrain { Island, MapSize }
 
 // Where a cell's center is, in widths of a cell.
-fn center(shape: Shape, column: Int, row: Int) -> (F64, F64) {
+pub fn center(shape: Shape, column: Int, row: Int) -> (F64, F64) {
   match shape {
     :square => (F64(column) - 0.5, F64(row) - 0.5)
     :hex => (F64(column) - 0.5 * F64(row % 2), (1.5 * F64(row) - 0.5) / 3.0.sqrt())

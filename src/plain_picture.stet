@@ -1,9 +1,13 @@
 // The plain pixel-by-pixel version of the painting, which the tests and src/exact hold the vector
-// code to. Like plain.stet, it shares only data with that code, and the command doesn't use it.
+// code to. It shares only data and the digits' shapes with that code, and the command doesn't use
+// it.
+import ./digits
 import ./grid { Grid, Shape }
+import ./labels { advance, cell_width, ink_reach, land_inks, lift, rim_reach, water_inks }
 import ./palette { Color, by_depth, by_height }
 import ./picture { Picture, land_grid_ink, shore_ink, water_grid_ink }
 import ./plain
+import ./plain_key
 
 fn channel(value: F32) -> u8 { u8((value + 0.5).to_int_clamped(0, 255)) }
 
@@ -74,6 +78,28 @@ pub fn grid_cover(grid: Grid, size: Int, column: Int, row: Int) -> F32 {
   F32((0.5 * width + 0.5 - pixels).clamp(0.0, 1.0))
 }
 
+// A pixel's color once the name of the cell that holds it is printed.
+fn labeled(color: Color, is_land: Bool, grid: Grid, size: Int, column: Int, row: Int) -> Color {
+  name = plain_key.name_at(grid, size, column, row)
+  (center_x, center_y) = plain_key.center(grid.shape, name / 100, name % 100)
+  (scale, width) = (F64(size) / F64(grid.cells) / cell_width, 3.0 * advance + digits.width)
+  (left, top) = (cell_width * center_x - 0.5 * width, cell_width * center_y - lift - digits.height)
+  border = (F64(size) / 100.0).ceil()
+  near = (min(left, top) - rim_reach) * scale
+  far = (max(left + width, top + digits.height) + rim_reach) * scale
+  if near < border or far > F64(size) - border { return color }
+
+  (x, y) = ((F64(column) + 0.5 - left * scale) / scale, (F64(row) + 0.5 - top * scale) / scale)
+  var distance = F64.infinity()
+  for i, digit in name.zero_pad(4).bytes {
+    distance = min(distance, digits.distance(digit - '0', x - F64(i) * advance, y))
+  }
+
+  inks = if is_land { land_inks } else { water_inks }
+  rimmed = mix(color, inks.rim, F32(((rim_reach - distance) * scale + 0.5).clamp(0.0, 1.0)))
+  mix(rimmed, inks.ink, F32(((ink_reach - distance) * scale + 0.5).clamp(0.0, 1.0)))
+}
+
 // Returns the red, green and blue of each pixel in the rows top..bottom.
 pub fn paint(map: Picture, top: Int, bottom: Int) -> List<u8> {
   last = map.size - 1
@@ -94,6 +120,10 @@ pub fn paint(map: Picture, top: Int, bottom: Int) -> List<u8> {
           mix(color, land_grid_ink, 0.6 * cover)
         } else {
           mix(color, water_grid_ink, 0.3 * cover)
+        }
+
+        if map.has_labels {
+          color = labeled(color, height > 0.0, lines, map.size, column, top + i)
         }
       }
 

@@ -12,6 +12,8 @@ key_is() {
 }
 
 key_is skull-rock "Skull Rock" --mountains north --coast ragged --grid hex --cells 8
+key_is skull-rock "Skull Rock" --mountains north --coast ragged --grid hex --cells 8 \
+  --size 320 --labels -o map.png
 key_is 1742 1742 --coast shattered --peaks towering --grid hex --cells 16
 key_is 468688 468688 --mountains north --octaves 6 --grid square --cells 7
 for size in 2 2000 16777216; do

@@ -97,11 +97,17 @@ fn map_of(
   Picture { island: Island(seed, octaves, wished), size, grid }
 }
 
+fn labeled(size: MapSize, grid: Grid) -> Picture {
+  Picture { island: Island("names", 3), size, grid, has_labels: true }
+}
+
 fn main() -> u8 {
   northern = Wishes { coast: :ragged, mountains: :north }
   wild = Wishes { coast: :shattered, peaks: :towering }
   gentle = Wishes { coast: :smooth, mountains: :center, peaks: :hills }
   (hexes, squares) = (Grid { shape: :hex, cells: 25 }, Grid { shape: :square, cells: 7 })
+
+  (most_hexes, most_squares) = (Grid { shape: :hex, cells: 80 }, Grid { shape: :square, cells: 80 })
 
   // Odd sizes leave some points over after the last whole vector.
   results = [
@@ -111,6 +117,9 @@ fn main() -> u8 {
     is_exact("tiny", map_of("tiny", 8, Wishes { mountains: :southwest, peaks: :flat }, 15)),
     is_exact("poster", map_of("poster", 10, northern, 10_800, hexes), rows: 34, apart: 1000),
     is_exact("huge", map_of("huge", 20, wild, 200_003, squares), rows: 2, apart: 60_000),
+    is_exact("labeled hexes", labeled(3200, most_hexes), rows: 40, apart: 395),
+    is_exact("labeled squares", labeled(3333, most_squares), rows: 40, apart: 411),
+    is_exact("labeled poster", labeled(10_800, hexes), rows: 2, apart: 170),
     are_strips_exact(),
     is_key_exact(Island("fine", 12, wild), Grid { shape: :hex, cells: 80 }),
 
