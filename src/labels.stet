@@ -2,7 +2,7 @@
 import ./cells { Cell, NamedGrid }
 import ./digits
 import ./palette { Color }
-import ./terrain { MapSize }
+import ./terrain { MapSize, is_border }
 
 pub const least_cell_pixels = 40
 
@@ -68,6 +68,10 @@ fn distance_to_name(cell: Cell, x: F64, y: F64) -> F64 {
 
 // Prints the part of a name that's `y` units below the top of its digits.
 fn print_name(cell: Cell, across: Span, y: F64, scale: F64, edit pixels: [u8]) {
+  claim every i in 0..pixels.size {
+    across.start <= i / 3 < across.end or pixels[i] == (old pixels)[i]
+  }
+
   for column in across.start..across.end {
     distance = distance_to_name(cell, (F64(column) + 0.5 - across.origin) / scale, y)
     at = 3 * column
@@ -79,6 +83,11 @@ fn print_name(cell: Cell, across: Span, y: F64, scale: F64, edit pixels: [u8]) {
 
 // Prints the names over one row of a map, which `pixels` has the red, green and blue of.
 pub fn print_row(grid: NamedGrid, size: MapSize, row: Int, edit pixels: [u8]) {
+  // No name reaches the border.
+  claim every i in 0..pixels.size {
+    if is_border(i / 3, size) or is_border(row, size) { pixels[i] == (old pixels)[i] }
+  }
+
   scale = F64(size) / F64(grid.cells) / cell_width
   for cell_row in 1..100 {
     top = cell_width * cells.center_y(grid.shape, cell_row) - lift - digits.height

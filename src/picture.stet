@@ -290,6 +290,8 @@ pub fn Picture.paint_into(self, top: Int, bottom: Int, stride: Size, edit out: [
 
   if @has_labels and @grid is some(named) {
     for row in 0..bottom - top {
+      invariant every i in 0..bottom - top { @shows_open_border(out, i * stride, top + i, @size) }
+
       labels.print_row(named, @size, top + row, edit out[row * stride..row * stride + 3 * @size])
     }
   }
