@@ -1,4 +1,6 @@
 // The names of a grid's cells, and which cell holds each pixel.
+part proofs/one_cell
+
 import ./grid { Grid, Shape }
 
 pub const most_cells = 80
@@ -33,10 +35,31 @@ fn hex_column(x: Int, row: Int, half: Int) -> Int {
   (if row % 2 == 0 { x + half } else { x + 2 * half }) / (2 * half)
 }
 
+// Whether a pixel's center is within the sides of the cell of this name, or on a west or north one.
+pub spec fn holds(grid: Grid, size: Int, name: Int, column: Int, row: Int) -> Bool {
+  // In these units, half a cell is `size` long.
+  (x, y) = ((2 * column + 1) * grid.cells, (2 * row + 1) * grid.cells)
+  (across, down) = (name / 100, name % 100)
+  east = x - size * (2 * across - if grid.shape is :hex { down % 2 } else { 1 })
+  if not (-size <= east < size) { return false }
+  if grid.shape is :square { return -size <= y - size * (2 * down - 1) < size }
+
+  // A hex's top and bottom at this x, times the root of three.
+  (middle, reach) = (size * (3 * down - 1), 2 * size - east.abs())
+  (top, bottom) = (max(middle - reach, 0), middle + reach)
+  top * top <= 3 * y * y < bottom * bottom
+}
+
 // Returns the cell that holds a pixel's center, on a map that's `size` pixels square. A center
 // that's on a line goes east or south. It uses whole numbers, so that rounding can't decide that.
 pub fn cell_at(grid: NamedGrid, size: Int, column: Int, row: Int) -> Cell {
   require 0 <= column < size, 0 <= row < size
+  claim holds(grid, size, result.name(), column, row)
+  claim every name in 0..10_000 {
+    if holds(grid, size, name, column, row) { name == result.name() }
+  } by {
+    is_not_in_two_cells(grid, size, name, result.name(), column, row)
+  }
 
   // In these units, half a cell is `size` long.
   (x, y) = ((2 * column + 1) * grid.cells, (2 * row + 1) * grid.cells)
@@ -51,5 +74,10 @@ pub fn cell_at(grid: NamedGrid, size: Int, column: Int, row: Int) -> Cell {
   (lower, below_tips) = (down / (3 * size) + 1, down % (3 * size))
   off_center = (x - size * halves_east(:hex, hex_column(x, lower, size), lower)).abs()
   hex_row = if off_center <= below_tips { lower } else { lower - 1 }
-  Cell { column: hex_column(x, hex_row, size), row: hex_row }
+  hex = Cell { column: hex_column(x, hex_row, size), row: hex_row }
+  spec (middle, reach) = (size * (3 * hex.row - 1), hex_reach(size, x, hex.column, hex.row))
+  prove middle - reach <= down < middle + reach
+  proof squares_keep_order(max(middle - reach, 0), down)
+  proof squares_keep_order(down + 1, middle + reach)
+  hex
 }
