@@ -1,6 +1,7 @@
 // The key for a hex crawl: a line of CSV about each cell that holds land or lake.
 import ./bodies { Body }
-import ./cells { NamedGrid }
+import ./cells { Name, NamedGrid }
+import ./grid { Grid }
 import ./terrain { Island, MapSize }
 
 // The key describes the map of this size, whatever size is drawn.
@@ -34,6 +35,8 @@ data Contents {
 }
 
 fn Contents.add(edit self, height: F32, body: Body) {
+  claim @pixels == old @pixels + 1 and @land == old @land + Int(height > 0.0)
+
   @pixels += 1
   if height > 0.0 {
     @land += 1
@@ -67,25 +70,107 @@ fn Contents.columns(self) -> Text {
   "{kind.name},{(100 * @land).ceil_div(@pixels)},{@summit},{held},{isle.key}"
 }
 
+// Pixels are numbered in reading order, from 0.
+spec fn is_in_cell(grid: Grid, size: MapSize, name: Int, pixel: Int) -> Bool {
+  opaque
+  cells.holds(grid, size, name, pixel % size, pixel / size)
+}
+
+// Whether a cell's counts are right for the pixels before `end`.
+spec fn Contents.has_counted(
+  self,
+  grid: Grid,
+  size: MapSize,
+  name: Int,
+  heights: [F32],
+  end: Int,
+) -> Bool {
+  0 <= end <= heights.size
+    and @pixels == range_list(0, end).count(pixel => is_in_cell(grid, size, name, pixel))
+    and @land == range_list(0, end)
+      .count(pixel => is_in_cell(grid, size, name, pixel) and is_land(heights, pixel))
+}
+
+spec fn is_land(heights: [F32], pixel: Int) -> Bool {
+  heights.get(pixel) is some(height) and height > 0.0
+}
+
 // Returns what each cell holds, by its name.
 fn survey(grid: NamedGrid, size: MapSize, heights: [F32]) -> List<Contents> {
+  claim result.size == 10_000
+  claim every name in 0..10_000 {
+    result[name].has_counted(grid, size, name, heights, heights.size)
+  }
+
+  claim every pixel in 0..heights.size {
+    if is_land(heights, pixel) {
+      any name in 0..10_000 {
+        is_in_cell(grid, size, name, pixel) and result[name].land > 0
+      }
+    }
+  }
+
   found = bodies.find(heights, size)
   var by_name = List.filled(10_000, Contents {})
   for pixel, height in heights {
-    name = cells.cell_at(grid, size, pixel % size, pixel / size).name()
-    by_name[name].add(height, found.at(pixel))
+    invariant by_name.size == 10_000
+    invariant every name in 0..10_000 {
+      by_name[name].has_counted(grid, size, name, heights, pixel)
+    }
+
+    invariant every done in 0..pixel {
+      if is_land(heights, done) {
+        any name in 0..10_000 {
+          is_in_cell(grid, size, name, done) and by_name[name].land > 0
+        }
+      }
+    }
+
+    own = cells.cell_at(grid, size, pixel % size, pixel / size).name()
+    prove every name in 0..10_000 { is_in_cell(grid, size, name, pixel) == (name == own) }
+    prove range_list(0, pixel + 1) == range_list(0, pixel) + [pixel]
+    by_name[own].add(height, found.at(pixel))
   }
 
   by_name
 }
 
+data Line { name: Name, contents: Contents }
+
 // `heights` are those of a map that's `size` pixels square, in reading order.
+fn lines(grid: NamedGrid, size: MapSize, heights: [F32]) -> List<Line> {
+  // Every pixel of land is in a line's cell, no cell has two lines, and each counts just its own.
+  claim every pixel in 0..heights.size {
+    if is_land(heights, pixel) {
+      any line in result { is_in_cell(grid, size, line.name, pixel) }
+    }
+  }
+
+  claim every i in 1..result.size { result[i - 1].name < result[i].name }
+  claim every line in result {
+    line.contents.has_counted(grid, size, line.name, heights, heights.size)
+  }
+
+  by_name = survey(grid, size, heights)
+  var listed = List<Line>()
+  for name, contents in by_name {
+    invariant every line in listed { line.name < name }
+    invariant every done in 0..name {
+      if by_name[done].land > 0 {
+        any line in listed { line.name == done }
+      }
+    }
+
+    if contents.land > 0 or contents.has_lake { listed.push(Line { name, contents }) }
+  }
+
+  listed
+}
+
 fn text_of(grid: NamedGrid, size: MapSize, heights: [F32]) -> Text {
   var csv = "cell,terrain,land,summit,water,isle\n"
-  for name, contents in survey(grid, size, heights) {
-    if contents.land > 0 or contents.has_lake {
-      csv.add("{name.zero_pad(4)},{contents.columns()}\n")
-    }
+  for line in lines(grid, size, heights) {
+    csv.add("{line.name.zero_pad(4)},{line.contents.columns()}\n")
   }
 
   csv

@@ -1,5 +1,5 @@
 import random
-import ./grid { Grid, Shape }
+import ./grid { Shape }
 import ./noise { OctaveCount }
 import ./picture { Picture }
 import ./plain_key

@@ -65,7 +65,12 @@ fn Options.refusal(self) -> LogLine? {
   none
 }
 
-fn main() -> u8 { run(key.map_size) }
+fn main() -> u8 {
+  // Whatever --size is, the key is that of the 2,000-pixel map.
+  claim before key.text(_, _, size) { size == 2000 }
+
+  run(key.map_size)
+}
 
 // The tests pass a smaller size, as they aren't optimized.
 fn run(key_size: MapSize) -> u8 {
