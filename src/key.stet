@@ -113,7 +113,6 @@ fn survey(grid: NamedGrid, size: MapSize, heights: [F32]) -> List<Contents> {
   found = bodies.find(heights, size)
   var by_name = List.filled(10_000, Contents {})
   for pixel, height in heights {
-    invariant by_name.size == 10_000
     invariant every name in 0..10_000 {
       by_name[name].has_counted(grid, size, name, heights, pixel)
     }

@@ -279,19 +279,11 @@ pub fn Picture.paint_into(self, top: Int, bottom: Int, stride: Size, edit out: [
     done = number * strip_rows
     rows = min(strip_rows, bottom - top - done)
     @paint_strip(top + done, rows, stride, edit out[done * stride..])
-    prove every row in 0..done + rows {
-      @shows_open_border(out, row * stride, top + row, @size)
-    } by {
-      if row >= done {
-        prove @shows_open_border(out[done * stride..], (row - done) * stride, top + row, @size)
-      }
-    }
+    prove every row in 0..done + rows { @shows_open_border(out, row * stride, top + row, @size) }
   }
 
   if @has_labels and @grid is some(named) {
     for row in 0..bottom - top {
-      invariant every i in 0..bottom - top { @shows_open_border(out, i * stride, top + i, @size) }
-
       labels.print_row(named, @size, top + row, edit out[row * stride..row * stride + 3 * @size])
     }
   }

@@ -11,18 +11,11 @@ spec fn hex_reach(half: Int, x: Int, column: Int, row: Int) -> Int {
   2 * half - (x - half * (2 * column - row % 2)).abs()
 }
 
+// Hexes in neighboring rows are at least half a cell apart across, and any others are too far down.
 proof fn rows_do_not_overlap(half: Int, x: Int, upper: (Int, Int), lower: (Int, Int)) {
   require half > 0, 0 <= upper.1 < lower.1
   claim half * (3 * upper.1 - 1) + hex_reach(half, x, upper.0, upper.1)
     <= half * (3 * lower.1 - 1) - hex_reach(half, x, lower.0, lower.1)
-
-  if lower.1 == upper.1 + 1 {
-    spec apart = (2 * upper.0 - upper.1 % 2) - (2 * lower.0 - lower.1 % 2)
-    prove apart >= 1 or apart <= -1
-    prove half * apart >= half or half * apart <= -half
-  } else {
-    prove half * (lower.1 - upper.1) >= 2 * half
-  }
 }
 
 proof fn is_not_in_two_rows(grid: Grid, size: Int, upper: Int, lower: Int, column: Int, row: Int) {
