@@ -13,10 +13,26 @@ fn sketch(first: Int) -> Text {
 
 test "the digits look like themselves" {
   expect sketch(0) == """
-    ..#####........##.........#####.......#####........##.......\n##.....##....####.......##.....##...##.....##......##.......\n#.......#.......#.......#.......#...........#.....##........\n#.......#.......#..............##..........##....##...#.....\n#.......#.......#............###.......####......##...##....\n#.......#.......#...........##.............##...##....##....\n#.......#.......#.........###.......#.......#...#########...\n##.....##.......#........##.........##.....##.........##....\n..#####.....#########...#########.....#####...........##....
+    ..#####........##.........#####.......#####........##.......
+    ##.....##....####.......##.....##...##.....##......##.......
+    #.......#.......#.......#.......#...........#.....##........
+    #.......#.......#..............##..........##....##...#.....
+    #.......#.......#............###.......####......##...##....
+    #.......#.......#...........##.............##...##....##....
+    #.......#.......#.........###.......#.......#...#########...
+    ##.....##.......#........##.........##.....##.........##....
+    ..#####.....#########...#########.....#####...........##....
     """
   expect sketch(5) == """
-    #########........##.....#########.....#####.......#####.....\n##..............##.............##...##.....##...##.....##...\n##.............##.............##....#.......#...#.......#...\n######........##..............#.....##.....##...##.....##...\n......##.....######..........##.......#####.......######....\n.......##...##.....##.......##......##.....##........##.....\n........#...#.......#.......#.......#.......#.......##......\n......###...##.....##......##.......##.....##......##.......\n#######.......#####.......##..........#####.......##........
+    #########........##.....#########.....#####.......#####.....
+    ##..............##.............##...##.....##...##.....##...
+    ##.............##.............##....#.......#...#.......#...
+    ######........##..............#.....##.....##...##.....##...
+    ......##.....######..........##.......#####.......######....
+    .......##...##.....##.......##......##.....##........##.....
+    ........#...#.......#.......#.......#.......#.......##......
+    ......###...##.....##......##.......##.....##......##.......
+    #######.......#####.......##..........#####.......##........
     """
 }
 

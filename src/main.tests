@@ -48,7 +48,8 @@ test "labels are printed on cells of 40 pixels, and a smaller map is told that s
       == Picture { island: Island("skull", 1), size: 40, grid, has_labels: true }.paint(0, 40)
     expect run_command("Lull --grid hex --labels --size 999 -o map.png") == CommandResult {
       exit_code: 2,
-      stderr: "island: --labels needs cells at least 40 pixels wide, so use --size 1000 or more (see --help)\n",
+      stderr: "island: --labels needs cells at least 40 pixels wide, "
+        + "so use --size 1000 or more (see --help)\n",
     }
   })
 }
