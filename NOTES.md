@@ -28,7 +28,7 @@ None.
 - A cell that the map's edge cuts has only its pixels that are on the map, and the key's `land` is a share of those.
 - A name is dark with a pale rim, in browns on land and in blues on water, so rule 5 holds under it too. The rim counts as part of the name, so it also keeps off the lines and the outer 1%.
 - A cell keeps its name and its line in the key even if its label is left off.
-- The map and the key go to the same place if their names lead to one file, however they're spelled or linked. `-` counts as wherever standard output goes.
+- The map and the key go to the same place if their names lead to one file, however they're spelled or linked. `-` counts as wherever standard output goes. Two new names that differ only in case count as two places, even on a disk that ignores case.
 - The key's file is opened first and written last, so no key is printed or saved for a map that failed.
 - A file that's already there is replaced.
 - Ctrl-C may leave a hidden `.NAME.….saving~` beside a file, until that name is next written.

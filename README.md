@@ -5,37 +5,61 @@ Turns a seed and a few wishes about mountains and coasts into an island map for 
     stet build -o tmp/island
     tmp/island "Skull Rock" --mountains north --coast ragged -o tmp/skull-rock.png
     tmp/island 1742 --coast shattered --peaks towering --grid hex --cells 30 -o tmp/isles.png
+    tmp/island 1742 --grid hex --cells 16 --labels -o tmp/crawl.png --key tmp/crawl.csv
 
 The seed is any word, phrase or number. The same seed and wishes bring back the same island at any size, so you can browse with `--size 400`, and then draw the one you like for printing.
 
 | Option | Choices | Default |
 |-|-|-|
-| `-o`, `--out` | a file, or `-` for standard output | required |
+| `-o`, `--out` | a file, or `-` for standard output | required, unless there's a `--key` |
+| `--key` | a file for the key to the cells, or `-` | no key |
 | `--mountains` | `north`, `northeast`, `east`, `southeast`, `south`, `southwest`, `west`, `northwest`, `center` | the seed chooses |
 | `--peaks` | `flat`, `hills`, `high`, `towering` | `high` |
 | `--coast` | `smooth`, `natural`, `ragged`, `shattered` | `natural` |
 | `--grid` | `square`, `hex` | no grid |
 | `--cells` | how many of the grid's cells fit across the map | 25 |
+| `--labels` | prints each cell's name on the map | no names |
 | `--size` | the width and height in pixels, from 2 to 16,777,216 | 2000 |
 | `--octaves` | layers of ever finer detail, from 1 to 20 | 8 |
 
-It exits with 2 for a mistake on the command line, and with 1 if the map can't be written.
+It exits with 2 for a mistake on the command line, such as sending the map and the key to the same place, and then writes nothing. It exits with 1 if a file can't be written. If either can't be opened, neither changes, and a later failure leaves each one whole, old or new.
 
-On four cores with AVX-512, the default map takes about 0.025 s and 5 MB of memory, and one of 50,000 pixels square about 10 s and 40 MB. With only AVX2, it takes about half as long again. slow/evening.sh times an evening's worth of maps.
+On four cores with AVX-512, the default map takes about 0.025 s and 5 MB of memory, and one of 50,000 pixels square about 10 s and 40 MB. With only AVX2, it takes about half as long again. slow/evening.sh times an evening's worth of maps. Labels make a map take about twice as long. A key takes about 0.3 s and 70 MB.
+
+**The largest sizes are costly, and viewers may not open them.** Time and the file's size grow with the square of `--size`. The largest needs 1.6 GB of memory for each core, would take about two weeks on four, and has speckled shading. A viewer may need 10 GB to show even 50,000 pixels square, and many refuse far less.
+
+## A hex crawl
+`--key` and `--labels` each need `--grid`, with at most 80 cells across. A cell's name is two digits of column, then two of row. 0101 is the northwest cell that the map's north and west edges don't cut. Even rows of hexes lie half a hex east, and the hexes that those edges cut are in row 00 or column 00.
+
+`--labels` prints the names in the cells' upper halves, and leaves off any that would reach the map's outer 1%. It needs `--out`, and cells at least 40 pixels wide.
+
+The key describes the 2,000-pixel map, whatever `--size` is. It's CSV, with a line for each cell that holds any land or lake, in order of name. A pixel belongs to the cell that holds its center, and on a line it goes east or south.
+
+| Column | What it says |
+|-|-|
+| `cell` | its name |
+| `terrain` | the commonest kind of its land, or the higher on a tie: `beach` up to and including 130 feet, `plains` to 900, `forest` to 2,400, `hills` to 4,200, `mountains` to 7,200, and `snow` above. With no land, it's `water`, and `summit` and `isle` are empty |
+| `land` | the percentage of its pixels that are land, rounded up |
+| `summit` | its greatest height, in feet |
+| `water` | `sea`, `lake`, `both` or `none`. Water joins by pixels' sides. It's sea if it's joined to the border, or else a lake if it has 100 pixels or more |
+| `isle` | the isle with most pixels in it, or the lower number on a tie. Land joins by sides or corners. Isles are numbered from 1, most pixels first, and equal ones in reading order |
 
 ## How it works
 - src/noise.stet hashes lattice corners and blends octaves for a tile of 16 by 17 points at a time, in vector instructions (AVX2 or AVX-512 on x86-64). A tile's points share the corners of all but the finest octaves, so those are hashed once for the tile.
 - src/terrain.stet shapes the noise by src/wishes.stet, and lowers it toward the edges. It skips tiles that can only be open sea, and works out crags only where there's land.
-- src/picture.stet, palette.stet and grid.stet paint it, 16 pixels at a time.
+- src/picture.stet, palette.stet and grid.stet paint it, 16 pixels at a time. src/labels.stet then prints the names, in the strokes of digits.stet.
+- src/key.stet counts what each cell holds. src/cells.stet names the cells, and bodies.stet finds the sea, lakes and isles.
 - src/png.stet filters each band of 32 rows, and deflate.stet compresses it, with runs.stet, tally.stet, huffman.stet and packing.stet. src/output.stet makes the bands on all cores, and writes them.
-- src/plain.stet, plain_island.stet, plain_picture.stet and plain_deflate.tests do the same jobs the plain way, for the proofs and the tests to compare with. The lemmas are in src/proofs.
+- src/plain.stet, plain_island.stet, plain_picture.stet, plain_key.stet and plain_deflate.tests do the same jobs the plain way, for the proofs and the tests to compare with. The lemmas are in src/proofs.
 
 ## What's proved and what's tested
 **Proved,** for every seed, wish and size. The proofs are about the source code, and about calls that return.
 - **A seed and wishes give the island that src/plain_island.stet says,** which has its own copy of each step and number. The two share only std's hashes, and the code that packs octaves into vectors, which is proved to keep them as they are.
 - **Every height that's worked out is the plain point-by-point version's, bit for bit.** That covers the three ways to sample an octave, the order of the octaves, and the shortcuts around the mountain range and the crags. It stops at the blocks that `Strip.find_heights` hands to the painter.
 - **A pixel that's skipped as open sea is open sea in the plain version too, if** its noise is within the bounds that were worked out for its tile. The painter fills a block with open sea only if all its heights are the sea floor's. That the noise keeps to those bounds is only tested.
-- **Each pixel on the border, or within 1% of the map's width of it, has the open sea's height and color.** With a grid, its red, green and blue may each be up to 30% of the way to the ink's. This doesn't rest on those bounds. It stops at the bytes that `Picture.paint_into` leaves, so getting them into the file is only tested.
+- **Each pixel on the border, or within 1% of the map's width of it, has the open sea's height and color.** With a grid, its red, green and blue may each be up to 30% of the way to the ink's. Labels never change it. This doesn't rest on those bounds. It stops at the bytes that `Picture.paint_into` leaves, so getting them into the file is only tested.
+- **Every pixel of land counts in exactly one line of the key,** that of the one cell that holds its center. The lines are in order of name, and each has the right counts of its cell's pixels and land. It starts from the heights that the key is given, and stops at those counts. Gathering the heights, working out the columns and writing the CSV are only tested.
+- **The key is always asked for at 2,000 pixels,** whatever `--size` is.
 - **The filter's predictor is the one that PNG defines.** The rest of the filter, the compressor and the checksums are only tested.
 
 Two facts about exact rounding, in src/proofs/floats.stet, are shown by having the build try every number. Stet remarks that one of those is slow to work out, which takes about a second.
@@ -48,9 +72,11 @@ Two facts about exact rounding, in src/proofs/floats.stet, are shown by having t
 - The command line's seed and wishes are the ones that are drawn, and a larger map shows the same island.
 - On generated islands, land covers from a tenth to a half of the map, the high ground is on the wished side of the middle, and each kind of peak is higher than the last. Over a few islands together, the high ground is nearest to the wished compass point, and each kind of coast is longer than the last.
 - A grid's cells have clear middles and lines at their sides, if they're at least 8 pixels wide.
-- Water and land keep their own colors under shading and a grid.
+- Water and land keep their own colors under shading, a grid and labels.
+- The key equals the plain version's, on small generated maps and on two of the real size, and is the owner's on four more. The cells that have land in it are those that are painted with land, and a cell's name changes only at the map's lines.
+- Each label shows the name that the key gives that cell, and changes nothing but its own pixels, as in the plain version, which shares the digits' shapes. It's in the cell's upper half and clear of the lines, stands out from open sea to snow, and has smooth edges when it's large.
 - The PNG reads back as it was painted, and Python's zlib reads the poster and a full-sized map, which is drawn in under 10 s.
 - A file, a link and a pipe get the same bytes.
-- A run that fails or is killed leaves the old file or the new one.
+- A run that fails or is killed leaves each file old or new, and changes neither if one can't be opened. Two names for one place are refused.
 
 **Checked as it runs:** the limits on an octave's and an island's numbers, which the proofs rely on, and the indexes and integer sums that the compiler didn't prove safe.
