@@ -5,14 +5,16 @@ None.
 
 ## Rules that must always hold
 1. The same seed and wishes always bring back the same island.
-2. There's open sea all the way around my map's border.
+2. There's open sea all the way around my map's border, at every sea level.
 3. The vector code's heights are exactly those of the plain point-by-point version.
-4. I get an island that I can play on, with the mountains and the coast that I wished for.
+4. I get an island that I can play on, with the mountains and the coast that I wished for, unless I ask for a flood that drowns it.
 5. Water looks like water, and land like land, however it's shaded.
 6. The map opens in any picture viewer that can hold its size, and a run that fails doesn't spoil a file that I had.
 7. A map 2,000 pixels square with eight octaves is ready in seconds, and a key in under a second.
 8. The key tells the truth about the map: every pixel of land counts in exactly one line, under the name that its cell has on the map, and the key is the same at every `--size`.
 9. Without `--labels`, a map's file stays the same to the byte. `--key` and `--labels` don't slow a run that has neither.
+10. It's the same island at every sea level: raising the sea never turns water into land, and the map and the key agree on which is which.
+11. Without `--sea-level`, or with 0, every map and key stays the same to the byte, and as fast.
 
 ## Other rules
 - A seed is taken exactly as it's typed, so `Skull` and `skull`, or `7` and `07`, are different islands.
@@ -20,7 +22,10 @@ None.
 - Open sea is the deepest water, with no land or shallows in it, over at least the outer 1% of the map on each side.
 - On about one island in 170, the mountains lie nearer to the next compass point than to the wished one. They stay so, since keeping every seed's island matters more.
 - The land swells under the mountains, so `--mountains` moves the coast a little, even with `--peaks flat`.
-- Any ground at or below sea level is water, so an island can have lakes. A map of only a few pixels may show no land.
+- Any ground at or below `--sea-level` is water, so an island can have lakes. A map of only a few pixels may show no land.
+- Water's color goes by how far its bed is from the surface to the sea floor, at -10,000 feet. So the open sea has the same color at every sea level, and the shallows span fewer feet as the sea falls.
+- A sea that's lowered by thousands of feet can bare the slope where the ground is lowered toward the map's edges, and the shore is straighter there.
+- `--sea-level` reads its number as the other options do, so `+300` and `0300` are 300.
 - The sun is in the northwest, and only land is shaded.
 - A grid covers the sea too, and starts at the northwest corner. Hexes stand on a point. `--cells` without `--grid` is refused.
 - A grid's lines are a thousandth of the map wide, or a tenth of a cell if that's less, but never under a pixel.
