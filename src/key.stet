@@ -2,15 +2,11 @@
 import ./bodies { Body }
 import ./cells { Name, NamedGrid }
 import ./grid { Grid }
+import ./sea { feet }
 import ./terrain { Island, MapSize }
 
 // The key describes the map of this size, whatever size is drawn.
 pub const map_size = 2000
-
-// An F64 holds the product exactly.
-fn feet(height: F32) -> Int {
-  (10_000.0 * F64(height)).ceil().to_int() else panic("a height is near 1 at most")
-}
 
 type Kind = beach | plains | forest | hills | mountains | snow
 

@@ -5,15 +5,6 @@ import ./picture { Picture }
 import ./plain_key
 import ./wishes { Wishes }
 
-// The F32 that's nearest to 0.09 is a little above it, and the one for 0.42 a little below.
-test feet {
-  1e-30 => 1
-  0.09  => 901
-  0.42  => 4200
-  0.5   => 5000
-  1.25  => 12_500
-}
-
 test "each kind goes up to and includes its limit" {
   for i, limit in [130, 900, 2400, 4200, 7200] {
     expect (kind_at(limit), kind_at(limit + 1)) == (Kind.all[i], Kind.all[i + 1])

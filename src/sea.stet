@@ -1,0 +1,19 @@
+// Which ground is land, and which is under the sea. The map and the key both ask here.
+
+// In feet above the usual sea level, which heights are always measured from.
+pub type SeaLevel = Int where -9000 <= it <= 9000
+
+// A height in feet, rounded up. An F64 holds the product exactly.
+pub fn feet(height: F32) -> Int {
+  (10_000.0 * F64(height)).ceil().to_int() else panic("a height is near 1 at most")
+}
+
+// `surface` is the greatest height that's under water, so land is told by one comparison.
+pub type Sea { pub readonly surface: F32 }
+
+pub fn Sea.new(level: SeaLevel) -> Sea {
+  nearest = F32(level) / 10_000.0
+  Sea { surface: if feet(nearest) > level { nearest.nextafter(-1.0) } else { nearest } }
+}
+
+pub inline fn Sea.is_land(self, height: F32) -> Bool { height > @surface }
