@@ -1,5 +1,6 @@
 // Finds a map's sea, lakes and isles.
 import graph { UnionFind }
+import ./sea { Sea }
 
 const least_lake = 100  // pixels
 
@@ -13,19 +14,22 @@ pub type Bodies { places: List<Size>, bodies: List<Body> }
 pub fn Bodies.at(self, pixel: Int) -> Body { @bodies[@places[pixel]] }
 
 // Returns, for each pixel, the first pixel of its body.
-fn first_pixels(heights: [F32], size: Size) -> List<Size> {
+fn first_pixels(heights: [F32], size: Size, sea: Sea) -> List<Size> {
   var joined = UnionFind.new()
   for row in 0..size {
     for column in 0..size {
       (pixel, above) = (row * size + column, (row - 1) * size + column)
-      is_land = heights[pixel] > 0.0
-      if column > 0 and (heights[pixel - 1] > 0.0) == is_land { _ = joined.union(pixel - 1, pixel) }
+      is_land = sea.is_land(heights[pixel])
+      if column > 0 and sea.is_land(heights[pixel - 1]) == is_land {
+        _ = joined.union(pixel - 1, pixel)
+      }
+
       if row == 0 { continue }
 
       // Land also joins by corners.
       reach = Int(is_land)
       for other in above - min(reach, column)..=above + min(reach, size - 1 - column) {
-        if (heights[other] > 0.0) == is_land { _ = joined.union(other, pixel) }
+        if sea.is_land(heights[other]) == is_land { _ = joined.union(other, pixel) }
       }
     }
   }
@@ -36,15 +40,15 @@ fn first_pixels(heights: [F32], size: Size) -> List<Size> {
 data Extent { is_land: Bool, pixels: Int = 0, touches_border: Bool = false }
 
 // `heights` are those of a map that's `size` pixels square, in reading order.
-pub fn find(heights: [F32], size: Size) -> Bodies {
+pub fn find(heights: [F32], size: Size, sea: Sea) -> Bodies {
   require heights.size == size * size
 
   // Each first pixel's number gives way to its body's place, in the order that they're met.
-  var places = first_pixels(heights, size), extents = List<Extent>()
+  var places = first_pixels(heights, size, sea), extents = List<Extent>()
   for pixel, height in heights {
     if places[pixel] == pixel {
       places[pixel] = extents.size
-      extents.push(Extent { is_land: height > 0.0 })
+      extents.push(Extent { is_land: sea.is_land(height) })
     } else {
       places[pixel] = places[places[pixel]]
     }

@@ -1,9 +1,11 @@
 import random
 import ./plain_key
+import ./sea { SeaLevel }
 
 // Takes rows with # for land, and shows each pixel as ~ (sea), L (lake), . (pond) or its isle.
 fn sketch(rows: [Str]) -> List<Text> {
-  found = find(rows.join("").bytes.map(c => if c == '#' { F32(0.1) } else { F32(0) }), rows.size)
+  heights = rows.join("").bytes.map(c => if c == '#' { F32(0.1) } else { F32(0) })
+  found = find(heights, rows.size, Sea(0))
   List.filled_by(rows.size, row => {
     List
       .filled_by(rows.size, column => match found.at(row * rows.size + column) {
@@ -45,14 +47,16 @@ test "each pixel has the plain version's body" (
   land: Percent,
   is_walled: Bool,
   seed: u64,
+  level: SeaLevel,
 ) {
   var rng = random.new(seed), heights = List<F32>()
   for pixel in 0..size * size {
     is_wall = is_walled and [pixel % size, pixel / size].any(i => i == 0 or i == size - 1)
-    heights.push(if is_wall or rng.below(100) < land { 0.1 } else { -0.1 })
+    rise: F32 = if is_wall or rng.below(100) < land { 0.1 } else { -0.1 }
+    heights.push(F32(level) / 10_000.0 + rise)
   }
 
-  found = find(heights, size)
+  found = find(heights, size, Sea(level))
   expect List.filled_by(heights.size, pixel => found.at(pixel))
-    == plain_key.bodies_of(heights, size)
+    == plain_key.bodies_of(heights, size, level)
 }

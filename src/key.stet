@@ -2,7 +2,7 @@
 import ./bodies { Body }
 import ./cells { Name, NamedGrid }
 import ./grid { Grid }
-import ./sea { feet }
+import ./sea { Sea, SeaLevel, feet }
 import ./terrain { Island, MapSize }
 
 // The key describes the map of this size, whatever size is drawn.
@@ -11,7 +11,7 @@ pub const map_size = 2000
 type Kind = beach | plains | forest | hills | mountains | snow
 
 table kind_at(feet: Int) -> Kind {
-  1..=130     => :beach
+  ..=130      => :beach
   131..=900   => :plains
   901..=2400  => :forest
   2401..=4200 => :hills
@@ -23,18 +23,18 @@ table kind_at(feet: Int) -> Kind {
 data Contents {
   pixels: Int = 0,
   land: Int = 0,
-  summit: Int = 0,
+  summit: Int = Int.min_value(),
   by_kind: [Int; 6] = [0; 6],
   by_isle: Map<Int, Int> = Map(),
   has_sea: Bool = false,
   has_lake: Bool = false,
 }
 
-fn Contents.add(edit self, height: F32, body: Body) {
-  claim @pixels == old @pixels + 1 and @land == old @land + Int(height > 0.0)
+fn Contents.add(edit self, height: F32, body: Body, sea: Sea) {
+  claim @pixels == old @pixels + 1 and @land == old @land + Int(sea.is_land(height))
 
   @pixels += 1
-  if height > 0.0 {
+  if sea.is_land(height) {
     @land += 1
     @summit = max(@summit, feet(height))
     @by_kind[Int(kind_at(feet(height)))] += 1
@@ -79,42 +79,44 @@ spec fn Contents.has_counted(
   size: MapSize,
   name: Int,
   heights: [F32],
+  level: SeaLevel,
   end: Int,
 ) -> Bool {
   0 <= end <= heights.size
     and @pixels == range_list(0, end).count(pixel => is_in_cell(grid, size, name, pixel))
     and @land == range_list(0, end)
-      .count(pixel => is_in_cell(grid, size, name, pixel) and is_land(heights, pixel))
+      .count(pixel => is_in_cell(grid, size, name, pixel) and is_land(heights, level, pixel))
 }
 
-spec fn is_land(heights: [F32], pixel: Int) -> Bool {
-  heights.get(pixel) is some(height) and height > 0.0
+spec fn is_land(heights: [F32], level: SeaLevel, pixel: Int) -> Bool {
+  heights.get(pixel) is some(height) and Sea(level).is_land(height)
 }
 
 // Returns what each cell holds, by its name.
-fn survey(grid: NamedGrid, size: MapSize, heights: [F32]) -> List<Contents> {
+fn survey(grid: NamedGrid, size: MapSize, heights: [F32], level: SeaLevel) -> List<Contents> {
   claim result.size == 10_000
   claim every name in 0..10_000 {
-    result[name].has_counted(grid, size, name, heights, heights.size)
+    result[name].has_counted(grid, size, name, heights, level, heights.size)
   }
 
   claim every pixel in 0..heights.size {
-    if is_land(heights, pixel) {
+    if is_land(heights, level, pixel) {
       any name in 0..10_000 {
         is_in_cell(grid, size, name, pixel) and result[name].land > 0
       }
     }
   }
 
-  found = bodies.find(heights, size)
+  sea = Sea(level)
+  found = bodies.find(heights, size, sea)
   var by_name = List.filled(10_000, Contents {})
   for pixel, height in heights {
     invariant every name in 0..10_000 {
-      by_name[name].has_counted(grid, size, name, heights, pixel)
+      by_name[name].has_counted(grid, size, name, heights, level, pixel)
     }
 
     invariant every done in 0..pixel {
-      if is_land(heights, done) {
+      if is_land(heights, level, done) {
         any name in 0..10_000 {
           is_in_cell(grid, size, name, done) and by_name[name].land > 0
         }
@@ -124,7 +126,7 @@ fn survey(grid: NamedGrid, size: MapSize, heights: [F32]) -> List<Contents> {
     own = cells.cell_at(grid, size, pixel % size, pixel / size).name()
     prove every name in 0..10_000 { is_in_cell(grid, size, name, pixel) == (name == own) }
     prove range_list(0, pixel + 1) == range_list(0, pixel) + [pixel]
-    by_name[own].add(height, found.at(pixel))
+    by_name[own].add(height, found.at(pixel), sea)
   }
 
   by_name
@@ -133,20 +135,20 @@ fn survey(grid: NamedGrid, size: MapSize, heights: [F32]) -> List<Contents> {
 data Line { name: Name, contents: Contents }
 
 // `heights` are those of a map that's `size` pixels square, in reading order.
-fn lines(grid: NamedGrid, size: MapSize, heights: [F32]) -> List<Line> {
+fn lines(grid: NamedGrid, size: MapSize, heights: [F32], level: SeaLevel) -> List<Line> {
   // Every pixel of land is in a line's cell, no cell has two lines, and each counts just its own.
   claim every pixel in 0..heights.size {
-    if is_land(heights, pixel) {
+    if is_land(heights, level, pixel) {
       any line in result { is_in_cell(grid, size, line.name, pixel) }
     }
   }
 
   claim every i in 1..result.size { result[i - 1].name < result[i].name }
   claim every line in result {
-    line.contents.has_counted(grid, size, line.name, heights, heights.size)
+    line.contents.has_counted(grid, size, line.name, heights, level, heights.size)
   }
 
-  by_name = survey(grid, size, heights)
+  by_name = survey(grid, size, heights, level)
   var listed = List<Line>()
   for name, contents in by_name {
     invariant every line in listed { line.name < name }
@@ -162,15 +164,15 @@ fn lines(grid: NamedGrid, size: MapSize, heights: [F32]) -> List<Line> {
   listed
 }
 
-fn text_of(grid: NamedGrid, size: MapSize, heights: [F32]) -> Text {
+fn text_of(grid: NamedGrid, size: MapSize, heights: [F32], level: SeaLevel) -> Text {
   var csv = "cell,terrain,land,summit,water,isle\n"
-  for line in lines(grid, size, heights) {
+  for line in lines(grid, size, heights, level) {
     csv.add("{line.name.zero_pad(4)},{line.contents.columns()}\n")
   }
 
   csv
 }
 
-pub fn text(island: Island, grid: NamedGrid, size: MapSize) -> Text {
-  text_of(grid, size, island.heights(size, 0, size).join([]))
+pub fn text(island: Island, grid: NamedGrid, size: MapSize, level: SeaLevel) -> Text {
+  text_of(grid, size, island.heights(size, 0, size).join([]), level)
 }

@@ -12,13 +12,19 @@ test "each kind goes up to and includes its limit" {
 }
 
 // The key's lines for squares over a map whose heights are `height(column, row)`.
-fn lines_of(across: Int, size: MapSize, height: fn(Int, Int) -> F32) -> List<Text> {
+fn lines_of(
+  across: Int,
+  size: MapSize,
+  height: fn(Int, Int) -> F32,
+  level: SeaLevel = 0,
+) -> List<Text> {
   heights = List.filled_by(size * size, at => height(at % size, at / size))
-  text_of(Grid { shape: :square, cells: across }, size, heights).lines()[1..].map(line => "{line}")
+  csv = text_of(Grid { shape: :square, cells: across }, size, heights, level)
+  csv.lines()[1..].map(line => "{line}")
 }
 
 test "a map with no land has only the header" {
-  expect text(Island("skull", 8), Grid { shape: :hex, cells: 80 }, 2)
+  expect text(Island("skull", 8), Grid { shape: :hex, cells: 80 }, 2, 0)
     == "cell,terrain,land,summit,water,isle\n"
 }
 
@@ -43,6 +49,23 @@ test "a cell with lake and no land has a line, and one with only a pond doesn't"
   expect pond[3..5] == ["0201,hills,34,2500,none,1", "0203,hills,34,2500,none,1"]
 }
 
+test "bared sea bed is beach, and its summit may be 0 or below" {
+  (height, summit) = each((F32(-0.00123), "-12"), (F32(-1e-9), "0"), (F32(-0.5), "-5000"))
+  expect lines_of(1, 20, (x, y) => if (x, y) == (3, 3) { height } else { -1.0 }, level: -5001)
+    == ["0101,beach,1,{summit},sea,1"]
+}
+
+test "isles part and drown as the sea rises, and their heights stay as they were" {
+  ridge = [F32(-1), 0.25, 0.0625, 0.5, 0.5, -1.0]
+  (level, expected) = each(
+    (624, "0101,hills,23,2500,sea,1 0201,mountains,23,5000,sea,1"),
+    (625, "0101,hills,12,2500,sea,2 0201,mountains,23,5000,sea,1"),
+    (4999, "0201,mountains,23,5000,sea,1"),
+    (5000, ""),
+  )
+  expect lines_of(2, 6, (x, y) => if y == 1 { ridge[x] } else { -1.0 }, level).join(" ") == expected
+}
+
 type SmallSize = Int where 2 <= it <= 30
 type FewCells = Int where 1 <= it <= 12
 type Percent = Int where 0 <= it <= 100
@@ -54,17 +77,20 @@ test "the key to scattered land is the plain version's" (
   size: SmallSize,
   land: Percent,
   seed: u64,
+  moved: SeaLevel?,
 ) {
+  level = moved else 0
   var rng = random.new(seed), heights = List<F32>()
   wall = rng.below(size)
   for pixel in 0..size * size {
     is_wall = [pixel % size, pixel / size].any(i => i == wall or i == size - 1)
     height = F32(rng.float())
-    heights.push(if is_wall or rng.below(100) < land { height * height } else { -height })
+    rise = if is_wall or rng.below(100) < land { height * height } else { -height }
+    heights.push(F32(level) / 10_000.0 + rise)
   }
 
   grid = Grid { shape, cells: across }
-  expect text_of(grid, size, heights) == plain_key.text_of(grid, size, heights)
+  expect text_of(grid, size, heights, level) == plain_key.text_of(grid, size, heights, level)
 }
 
 test "an island's key is the plain version's" (
@@ -73,9 +99,10 @@ test "an island's key is the plain version's" (
   wished: Wishes,
   grid: NamedGrid,
   size: SmallSize,
+  moved: SeaLevel?,
 ) {
-  island = Island(seed, octaves, wished)
-  expect text(island, grid, size) == plain_key.text(island, grid, size)
+  (island, level) = (Island(seed, octaves, wished), moved else 0)
+  expect text(island, grid, size, level) == plain_key.text(island, grid, size, level)
 }
 
 test "the cells that are painted with land have a summit, and no others" (
@@ -90,7 +117,7 @@ test "the cells that are painted with land have a summit, and no others" (
     if color[2] <= color[0] { painted.add(name.zero_pad(4)) }
   }
 
-  csv = text(island, grid, size)
+  csv = text(island, grid, size, 0)
   expect csv.lines()[1..].filter_map(line => {
     if line.contains(",water,") { none } else { some("{line[..4]}") }
   }) == painted.keys().sorted()

@@ -67,7 +67,7 @@ fn Options.refusal(self) -> LogLine? {
 
 fn main() -> u8 {
   // Whatever --size is, the key is that of the 2,000-pixel map.
-  claim before key.text(_, _, size) { size == 2000 }
+  claim before key.text(_, _, size, _) { size == 2000 }
 
   run(key.map_size)
 }
@@ -93,7 +93,7 @@ fn run(key_size: MapSize) -> u8 {
 // The map is written while the key's file is open, so neither changes unless both can be opened.
 fn write_files(options: Options, map: Picture, key_size: MapSize) {
   key_file = options.key else return write_map(options, map)
-  csv = key.text(map.island, map.grid else panic("--key needs --grid"), key_size)
+  csv = key.text(map.island, map.grid else panic("--key needs --grid"), key_size, 0)
   io.save_or_print(key_file.path(), add => {
     write_map(options, map)
     add(csv)

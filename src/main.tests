@@ -132,7 +132,7 @@ test "the key is the seed's, at any size, and leaves the map as it is" with scen
   with_small_keys(() => {
     wishes = "skull --octaves 3 --coast ragged --grid hex --cells 3"
     island = Island("skull", 3, Wishes { coast: :ragged })
-    csv = key.text(island, Grid { shape: :hex, cells: 3 }, 12)
+    csv = key.text(island, Grid { shape: :hex, cells: 3 }, 12, 0)
     expect run_command("{wishes} --key -") == CommandResult { stdout: csv }
     expect draw("{wishes} --size 5 --key old.csv") == draw("{wishes} --size 5")
     expect read_file("old.csv") == csv

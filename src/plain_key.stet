@@ -33,9 +33,18 @@ pub fn name_at(grid: Grid, size: Int, column: Int, row: Int) -> Int {
   name
 }
 
+// It counts up to the answer, from a foot or two below.
+fn feet(height: F32) -> Int {
+  var feet = (height * 10_000.0).to_int_clamped(-1_000_000, 1_000_000) - 1
+  while F64(feet) < F64(height) * 10_000.0 { feet += 1 }
+  feet
+}
+
+pub fn is_dry(height: F32, level: Int) -> Bool { feet(height) > level }
+
 // Returns the pixels that are joined to `start`, and marks them as seen.
-fn flood(heights: [F32], size: Int, start: Int, edit is_seen: [Bool]) -> List<Int> {
-  is_land = heights[start] > 0.0
+fn flood(heights: [F32], size: Int, level: Int, start: Int, edit is_seen: [Bool]) -> List<Int> {
+  is_land = is_dry(heights[start], level)
   var found: List<Int> = [start], done = 0
   is_seen[start] = true
   while done < found.size {
@@ -44,7 +53,7 @@ fn flood(heights: [F32], size: Int, start: Int, edit is_seen: [Bool]) -> List<In
     for row in max(y - 1, 0)..min(y + 2, size) {
       for column in max(x - 1, 0)..min(x + 2, size) {
         next = row * size + column
-        is_joined = (heights[next] > 0.0) == is_land and (is_land or row == y or column == x)
+        is_joined = is_dry(heights[next], level) == is_land and (is_land or row == y or column == x)
         if is_joined and not is_seen[next] {
           is_seen[next] = true
           found.push(next)
@@ -57,13 +66,13 @@ fn flood(heights: [F32], size: Int, start: Int, edit is_seen: [Bool]) -> List<In
 }
 
 // Returns each pixel's body, in reading order.
-pub fn bodies_of(heights: [F32], size: Int) -> List<Body> {
+pub fn bodies_of(heights: [F32], size: Int, level: Int) -> List<Body> {
   var is_seen = List.filled(heights.size, false), result = List.filled(heights.size, Body.pond)
   var isles = List<List<Int>>()
   for start, height in heights {
     if is_seen[start] { continue }
-    pixels = flood(heights, size, start, edit is_seen)
-    if height > 0.0 {
+    pixels = flood(heights, size, level, start, edit is_seen)
+    if is_dry(height, level) {
       isles.push(pixels)
     } else if pixels.any(at => [at % size, at / size].any(i => i == 0 or i == size - 1)) {
       for at in pixels { result[at] = :sea }
@@ -81,16 +90,9 @@ pub fn bodies_of(heights: [F32], size: Int) -> List<Body> {
   result
 }
 
-// It counts up to the answer, from a foot or two below.
-fn feet(height: F32) -> Int {
-  var feet = (height * 10_000.0).to_int_clamped(0, 1_000_000) - 1
-  while F64(feet) < F64(height) * 10_000.0 { feet += 1 }
-  feet
-}
-
 // Each kind, and the feet that it's above.
 const kinds: List<(Text, Int)> = [
-  ("beach", 0),
+  ("beach", -10_000),
   ("plains", 130),
   ("forest", 900),
   ("hills", 2400),
@@ -98,8 +100,8 @@ const kinds: List<(Text, Int)> = [
   ("snow", 7200),
 ]
 
-fn line(name: Int, heights: [F32], bodies: [Body]) -> Text {
-  land = heights.filter(height => height > 0.0).map(feet)
+fn line(name: Int, heights: [F32], bodies: [Body], level: Int) -> Text {
+  land = heights.filter(height => is_dry(height, level)).map(feet)
   (has_sea, has_lake) = (bodies.has(:sea), bodies.has(:lake))
   if land.is_empty() and not has_lake { return "" }
   water = ["none", "sea", "lake", "both"][Int(has_sea) + 2 * Int(has_lake)]
@@ -125,8 +127,8 @@ fn line(name: Int, heights: [F32], bodies: [Body]) -> Text {
 }
 
 // The key of a map that's `size` pixels square, with these heights in reading order.
-pub fn text_of(grid: Grid, size: Int, heights: [F32]) -> Text {
-  bodies = bodies_of(heights, size)
+pub fn text_of(grid: Grid, size: Int, heights: [F32], level: Int) -> Text {
+  bodies = bodies_of(heights, size, level)
   var by_name = Map<Int, List<Int>>(), csv = "cell,terrain,land,summit,water,isle\n"
   for at in 0..heights.size {
     by_name.get_or_insert(name_at(grid, size, at % size, at / size), []).push(at)
@@ -134,13 +136,13 @@ pub fn text_of(grid: Grid, size: Int, heights: [F32]) -> Text {
 
   for name in by_name.keys().sorted() {
     pixels = by_name.get(name) else panic("it's one of the keys")
-    csv.add(line(name, pixels.map(at => heights[at]), pixels.map(at => bodies[at])))
+    csv.add(line(name, pixels.map(at => heights[at]), pixels.map(at => bodies[at]), level))
   }
 
   csv
 }
 
-pub fn text(island: Island, grid: Grid, size: MapSize) -> Text {
+pub fn text(island: Island, grid: Grid, size: MapSize, level: Int) -> Text {
   heights = List.filled_by(size * size, at => plain.height(island, size, at % size, at / size))
-  text_of(grid, size, heights)
+  text_of(grid, size, heights, level)
 }

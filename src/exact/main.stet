@@ -9,6 +9,7 @@ import /src/picture { Picture }
 import /src/plain
 import /src/plain_key
 import /src/plain_picture
+import /src/sea { SeaLevel }
 import /src/terrain { Island, MapSize, sea_block }
 import /src/wishes { Coast, Peaks, Wishes }
 
@@ -81,9 +82,9 @@ fn are_strips_exact() -> Bool {
   wrong == 0 and skipped > 1000 and with_land > 1000
 }
 
-fn is_key_exact(island: Island, grid: Grid) -> Bool {
-  is_same = key.text(island, grid, 2000) == plain_key.text(island, grid, 2000)
-  Console.print("key to {grid}: {if is_same { "the same" } else { "it differs" }}")
+fn is_key_exact(island: Island, grid: Grid, level: SeaLevel = 0) -> Bool {
+  is_same = key.text(island, grid, 2000, level) == plain_key.text(island, grid, 2000, level)
+  Console.print("key to {grid} at {level} feet: {if is_same { "the same" } else { "it differs" }}")
   is_same
 }
 
@@ -122,6 +123,8 @@ fn main() -> u8 {
     is_exact("labeled poster", labeled(10_800, hexes), rows: 2, apart: 170),
     are_strips_exact(),
     is_key_exact(Island("fine", 12, wild), Grid { shape: :hex, cells: 80 }),
+    is_key_exact(Island("flood", 8, wild), hexes, level: 777),
+    is_key_exact(Island("ebb", 8, wild), most_squares, level: -4321),
 
     // These lines go through pixels' centers.
     is_key_exact(Island("Skull Rock", 8, northern), Grid { shape: :square, cells: 32 }),
