@@ -109,15 +109,16 @@ test "the cells that are painted with land have a summit, and no others" (
   seed: Text,
   grid: NamedGrid,
   size: SmallSize,
+  moved: SeaLevel?,
 ) {
-  island = Island(seed, 4)
+  (island, sea_level) = (Island(seed, 4), moved else 0)
   var painted = Set<Text>()
-  for pixel, color in Picture { island, size }.paint(0, size).chunks(3) {
+  for pixel, color in Picture { island, size, sea_level }.paint(0, size).chunks(3) {
     name = plain_key.name_at(grid, size, pixel % size, pixel / size)
     if color[2] <= color[0] { painted.add(name.zero_pad(4)) }
   }
 
-  csv = text(island, grid, size, 0)
+  csv = text(island, grid, size, sea_level)
   expect csv.lines()[1..].filter_map(line => {
     if line.contains(",water,") { none } else { some("{line[..4]}") }
   }) == painted.keys().sorted()

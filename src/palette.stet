@@ -1,4 +1,5 @@
 // The color of each height.
+import ./sea { Sea }
 import ./tables
 import ./terrain { sea_floor }
 
@@ -83,9 +84,11 @@ const ramps: [Pixel; 2 * land_start] = tables.filled_by(i => {
   if i < land_start { by_depth[i].pixel() } else { by_height[i - land_start].pixel() }
 })
 
-pub inline fn color_of(height: F32) -> Pixel {
+// Land has the same color at every sea level. Bared sea bed is below 0, and so has the beach's.
+pub inline fn color_of(height: F32, sea: Sea) -> Pixel {
   claim if height == sea_floor { result == open_sea.pixel() }
 
-  step = i32((height.abs() * F32(ramp_steps)).to_int_clamped(0, ramp_steps))
-  ramps[if height > 0.0 { step + land_start } else { step }]
+  at = if sea.is_land(height) { height } else { sea.depth(height) }
+  step = i32((at * F32(ramp_steps)).to_int_clamped(0, ramp_steps))
+  ramps[if sea.is_land(height) { step + land_start } else { step }]
 }

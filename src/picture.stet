@@ -10,10 +10,16 @@ import ./grid { Grid, Lines, strip_rows }
 import ./labels
 import ./noise { Lanes, lanes, larger, smaller, zeros }
 import ./palette { Color, Pixel }
+import ./sea { Sea, SeaLevel }
 import ./terrain { Block, Island, MapSize, is_border, is_sea_floor, sea_block, sea_floor }
 
-pub data Picture { island: Island, size: MapSize, grid: Grid? = none, has_labels: Bool = false }
-  where not has_labels or (grid is some(named) and named.cells <= cells.most_cells)
+pub data Picture {
+  island: Island,
+  size: MapSize,
+  grid: Grid? = none,
+  has_labels: Bool = false,
+  sea_level: SeaLevel = 0,
+} where not has_labels or (grid is some(named) and named.cells <= cells.most_cells)
 
 // How much the ground rises from one pixel to the next, going east and going south.
 data Slope { east: F32, south: F32 }
@@ -66,8 +72,8 @@ inline fn shore_width(size: MapSize) -> F32 { F32(size) / 1600.0 }
 
 inline fn Slope.squared(self) -> F32 { @east * @east + @south * @south }
 
-// How much of a pixel of land the shoreline covers. Height over steepness is about how many pixels
-// away the water is.
+// How much of a pixel of land the shoreline covers. Its height above the water, over its steepness,
+// is about how many pixels away the water is.
 inline fn shore_cover(height: F32, slope: Slope, size: MapSize) -> F32 {
   width = shore_width(size)
   shore = width * slope.squared().sqrt()
@@ -88,25 +94,27 @@ inline fn Ground.slope(self, k: Int) -> Slope {
   Slope { east: (@east[k] - @west[k]) * 0.5, south: (@south[k] - @north[k]) * 0.5 }
 }
 
-inline fn Ground.shade(self, size: MapSize) -> Pixels {
+inline fn Ground.shade(self, size: MapSize, sea: Sea) -> Pixels {
   claim every k in 0..lanes {
     if @heights[k] == sea_floor { result[k] == palette.open_sea.pixel() }
   }
 
   var pixels = [Pixel(0); lanes]
-  for k in 0..lanes { pixels[k] = palette.color_of(@heights[k]) }
-  land = masks.bitmask_x16(k => @heights[k] > 0.0)
+  for k in 0..lanes { pixels[k] = palette.color_of(@heights[k], sea) }
+  land = masks.bitmask_x16(k => sea.is_land(@heights[k]))
   if land == 0 { return pixels }
 
   for k in 0..lanes {
     lit = palette.lit(pixels[k], hill_light(@slope(k), size))
-    pixels[k] = if @heights[k] > 0.0 { lit } else { pixels[k] }
+    pixels[k] = if sea.is_land(@heights[k]) { lit } else { pixels[k] }
   }
 
-  if land & masks.bitmask_x16(k => may_be_shore(@heights[k], @slope(k), size)) != 0 {
+  var above = zeros
+  for k in 0..lanes { above[k] = @heights[k] - sea.surface }
+  if land & masks.bitmask_x16(k => may_be_shore(above[k], @slope(k), size)) != 0 {
     for k in 0..lanes {
-      inked = palette.mix(pixels[k], shore_ink.pixel(), shore_cover(@heights[k], @slope(k), size))
-      pixels[k] = if @heights[k] > 0.0 { inked } else { pixels[k] }
+      inked = palette.mix(pixels[k], shore_ink.pixel(), shore_cover(above[k], @slope(k), size))
+      pixels[k] = if sea.is_land(@heights[k]) { inked } else { pixels[k] }
     }
   }
 
@@ -124,6 +132,7 @@ simd fn shade_block(
   east: Block,
   rows: StripRows,
   size: MapSize,
+  sea: Sea,
   edit colors: Colors,
 ) {
   claim every row in 0..rows, k in 0..lanes {
@@ -144,34 +153,34 @@ simd fn shade_block(
     }
 
     ground = Ground { heights, west: wests, east: easts, north: block[row], south: block[row + 2] }
-    colors[row] = ground.shade(size)
+    colors[row] = ground.shade(size, sea)
   }
 }
 
 // The lines are dark on land and pale on water, and the map shows through them.
-inline fn under_line(pixel: Pixel, height: F32, cover: F32) -> Pixel {
+inline fn under_line(pixel: Pixel, height: F32, cover: F32, sea: Sea) -> Pixel {
   claim if height == sea_floor and pixel == palette.open_sea.pixel() and grid.is_cover(cover) {
     is_sea_pixel(result, true)
   }
 
   proof sea_shows_through(0.3 * cover)
-  is_land = height > 0.0
+  is_land = sea.is_land(height)
   ink = if is_land { land_grid_ink.pixel() } else { water_grid_ink.pixel() }
   strength: F32 = if is_land { 0.6 } else { 0.3 }
   palette.mix(pixel, ink, strength * cover)
 }
 
-inline fn under_lines(pixels: Pixels, heights: Lanes, covers: Lanes) -> Pixels {
+inline fn under_lines(pixels: Pixels, heights: Lanes, covers: Lanes, sea: Sea) -> Pixels {
   proved require every k in 0..lanes { grid.is_cover(covers[k]) }
   claim keeps_sea(pixels, heights, result)
 
   var inked = pixels
-  for k in 0..lanes { inked[k] = under_line(pixels[k], heights[k], covers[k]) }
+  for k in 0..lanes { inked[k] = under_line(pixels[k], heights[k], covers[k], sea) }
 
   inked
 }
 
-simd fn draw_grid(lines: Lines, left: Int, block: Block, edit colors: Colors) {
+simd fn draw_grid(lines: Lines, left: Int, block: Block, sea: Sea, edit colors: Colors) {
   claim every row in 0..strip_rows { keeps_sea((old colors)[row], block[row + 1], colors[row]) }
 
   simd512.enable()
@@ -180,7 +189,7 @@ simd fn draw_grid(lines: Lines, left: Int, block: Block, edit colors: Colors) {
     invariant every later in row..strip_rows { colors[later] == (old colors)[later] }
     invariant every i in 0..strip_rows { keeps_sea((old colors)[i], block[i + 1], colors[i]) }
 
-    colors[row] = under_lines(colors[row], block[row + 1], covers)
+    colors[row] = under_lines(colors[row], block[row + 1], covers, sea)
   })
 }
 
@@ -234,6 +243,7 @@ fn Picture.paint_strip(self, top: Int, rows: StripRows, stride: Size, edit out: 
 
   strip = @island.strip(@size, top - 1, rows + 2)
   lines = @grid.map(grid => grid.lines(@size, top))
+  sea = Sea(@sea_level)
 
   // These take turns to be the block that's painted and its two neighbors.
   var blocks = [sea_block; 3], colors = sea_colors
@@ -252,10 +262,10 @@ fn Picture.paint_strip(self, top: Int, rows: StripRows, stride: Size, edit out: 
       prove is_sea_floor(blocks[here], strip.rows)
       colors = sea_colors
     } else {
-      shade_block(blocks[west], blocks[here], blocks[east], rows, @size, edit colors)
+      shade_block(blocks[west], blocks[here], blocks[east], rows, @size, sea, edit colors)
     }
 
-    if lines is some(drawn) { draw_grid(drawn, left, blocks[here], edit colors) }
+    if lines is some(drawn) { draw_grid(drawn, left, blocks[here], sea, edit colors) }
     prove every row in 0..rows { @has_sea_colors(colors[row], left, top + row) }
     spec before = out
     store_block(colors, rows, left, @size, stride, edit out)

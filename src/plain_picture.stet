@@ -23,11 +23,22 @@ fn mix(from: Color, to: Color, share: F32) -> Color {
   }
 }
 
-// `east` and `south` are how much the ground rises from one pixel to the next.
-pub fn shade(height: F32, east: F32, south: F32, size: Int) -> Color {
-  step = (height.abs() * 1024.0).to_int_clamped(0, 1024)
-  if height <= 0.0 { return by_depth[step] }
+// The greatest height that's under water. It counts down from one that's a little too high.
+fn surface_at(level: Int) -> F32 {
+  if level == 0 { return 0.0 }
+  var height = F32(F64(level) / 10_000.0).nextafter(1.0)
+  while plain_key.is_dry(height, level) { height = height.nextafter(-1.0) }
+  height
+}
 
+// `east` and `south` are how much the ground rises from one pixel to the next.
+pub fn shade(height: F32, east: F32, south: F32, size: Int, level: Int) -> Color {
+  surface = surface_at(level)
+  if not plain_key.is_dry(height, level) {
+    return by_depth[((surface - height) * (1024.0 / (surface + 1.0))).to_int_clamped(0, 1024)]
+  }
+
+  step = if height <= 0.0 { 0 } else { (height * 1024.0).to_int_clamped(0, 1024) }
   scale = 0.11 * F32(size)
   (x, y) = (east * scale, south * scale)
   light = 0.45 + 0.55 * max((1.0 + 0.7071 * (x + y)) / (1.0 + x * x + y * y).sqrt(), 0.0)
@@ -39,10 +50,10 @@ pub fn shade(height: F32, east: F32, south: F32, size: Int) -> Color {
 
   width = F32(size) / 1600.0
   shore = width * (east * east + south * south).sqrt()
-  if height >= shore {
+  if height - surface >= shore {
     lit
   } else {
-    mix(lit, shore_ink, min(width, 1.0) * (1.0 - height / shore))
+    mix(lit, shore_ink, min(width, 1.0) * (1.0 - (height - surface) / shore))
   }
 }
 
@@ -113,17 +124,19 @@ pub fn paint(map: Picture, top: Int, bottom: Int) -> List<u8> {
     (above, row, below) = (heights[i], heights[i + 1], heights[i + 2])
     for column, height in row {
       east = (row[min(column + 1, last)] - row[max(column - 1, 0)]) / 2.0
-      var color = shade(height, east, (below[column] - above[column]) / 2.0, map.size)
+      south = (below[column] - above[column]) / 2.0
+      is_land = plain_key.is_dry(height, map.sea_level)
+      var color = shade(height, east, south, map.size, map.sea_level)
       if map.grid is some(lines) {
         cover = grid_cover(lines, map.size, column, top + i)
-        color = if height > 0.0 {
+        color = if is_land {
           mix(color, land_grid_ink, 0.6 * cover)
         } else {
           mix(color, water_grid_ink, 0.3 * cover)
         }
 
         if map.has_labels {
-          color = labeled(color, height > 0.0, lines, map.size, column, top + i)
+          color = labeled(color, is_land, lines, map.size, column, top + i)
         }
       }
 

@@ -1,4 +1,5 @@
 // Which ground is land, and which is under the sea. The map and the key both ask here.
+import ./terrain { sea_floor }
 
 // In feet above the usual sea level, which heights are always measured from.
 pub type SeaLevel = Int where -9000 <= it <= 9000
@@ -9,11 +10,15 @@ pub fn feet(height: F32) -> Int {
 }
 
 // `surface` is the greatest height that's under water, so land is told by one comparison.
-pub type Sea { pub readonly surface: F32 }
+pub type Sea { pub readonly surface: F32, per_depth: F32 }
 
 pub fn Sea.new(level: SeaLevel) -> Sea {
   nearest = F32(level) / 10_000.0
-  Sea { surface: if feet(nearest) > level { nearest.nextafter(-1.0) } else { nearest } }
+  surface = if feet(nearest) > level { nearest.nextafter(-1.0) } else { nearest }
+  Sea { surface, per_depth: 1.0 / (surface - sea_floor) }
 }
 
 pub inline fn Sea.is_land(self, height: F32) -> Bool { height > @surface }
+
+// From 0 at the surface to 1 at the sea floor, so the open sea is the deepest water at every level.
+pub inline fn Sea.depth(self, height: F32) -> F32 { (@surface - height) * @per_depth }

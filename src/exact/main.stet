@@ -102,6 +102,10 @@ fn labeled(size: MapSize, grid: Grid) -> Picture {
   Picture { island: Island("names", 3), size, grid, has_labels: true }
 }
 
+fn at_level(sea_level: SeaLevel, size: MapSize, grid: Grid) -> Picture {
+  Picture { ..labeled(size, grid), sea_level }
+}
+
 fn main() -> u8 {
   northern = Wishes { coast: :ragged, mountains: :north }
   wild = Wishes { coast: :shattered, peaks: :towering }
@@ -121,6 +125,9 @@ fn main() -> u8 {
     is_exact("labeled hexes", labeled(3200, most_hexes), rows: 40, apart: 395),
     is_exact("labeled squares", labeled(3333, most_squares), rows: 40, apart: 411),
     is_exact("labeled poster", labeled(10_800, hexes), rows: 2, apart: 170),
+    is_exact("flood", at_level(777, 2000, hexes), apart: 150),
+    is_exact("ebb", at_level(-300, 2000, squares), apart: 150),
+    is_exact("lowest ebb", at_level(-9000, 1001, hexes)),
     are_strips_exact(),
     is_key_exact(Island("fine", 12, wild), Grid { shape: :hex, cells: 80 }),
     is_key_exact(Island("flood", 8, wild), hexes, level: 777),
