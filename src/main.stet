@@ -8,6 +8,7 @@ import ./labels { least_cell_pixels }
 import ./noise { OctaveCount }
 import ./output
 import ./picture { Picture }
+import ./sea { SeaLevel }
 import ./terrain { Island, MapSize }
 import ./wishes { Coast, Peaks, Region, Wishes }
 
@@ -21,6 +22,7 @@ data Options {
   mountains: Region?,        // where the mountains are, if the seed isn't to choose
   peaks: Peaks = :high,      // how high they are
   coast: Coast = :natural,   // how broken the shore is
+  sea_level: SeaLevel = 0,   // how far to raise the sea, or lower it if negative
   grid: Shape?,              // draw a playing grid
   cells: CellCount?,         // how many of its cells fit across the map (25 by default)
   labels: Bool,              // print each cell's name on the map
@@ -42,6 +44,7 @@ Options is cli.Cli {
   mountains as "--mountains",
   peaks as "--peaks",
   coast as "--coast",
+  sea_level as "--sea-level FEET",
   grid as "--grid",
   cells as "--cells N",
   labels as "--labels",
@@ -83,6 +86,7 @@ fn run(key_size: MapSize) -> u8 {
     size: options.size,
     grid: options.grid.map(shape => Grid { shape, cells: options.cells else usual_cells }),
     has_labels: options.labels,
+    sea_level: options.sea_level,
   }
 
   write_files(options, map, key_size) catch e { return io.report(1, "island: {e}") }
@@ -93,7 +97,7 @@ fn run(key_size: MapSize) -> u8 {
 // The map is written while the key's file is open, so neither changes unless both can be opened.
 fn write_files(options: Options, map: Picture, key_size: MapSize) {
   key_file = options.key else return write_map(options, map)
-  csv = key.text(map.island, map.grid else panic("--key needs --grid"), key_size, 0)
+  csv = key.text(map.island, map.grid else panic("--key needs --grid"), key_size, map.sea_level)
   io.save_or_print(key_file.path(), add => {
     write_map(options, map)
     add(csv)

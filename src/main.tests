@@ -89,6 +89,11 @@ table Mistake | arguments: Str {
   no_grid     | "skull -o old.png --cells 10"
   no_cells    | "skull -o old.png --grid hex --cells 0"
   too_fine    | "skull -o old.png --octaves 21"
+  high_sea    | "skull -o old.png --sea-level 9001"
+  low_sea     | "skull --key old.csv --grid hex --sea-level -9001"
+  half_a_foot | "skull -o old.png --sea-level 2.5"
+  with_unit   | "skull -o old.png --sea-level 300ft"
+  no_level    | "skull -o old.png --sea-level"
   bare_key    | "skull -o old.png --key old.csv"
   fine_key    | "skull -o old.png --key old.csv --grid hex --cells 81"
   bare_labels | "skull -o old.png --labels"
@@ -136,6 +141,26 @@ test "the key is the seed's, at any size, and leaves the map as it is" with scen
     expect run_command("{wishes} --key -") == CommandResult { stdout: csv }
     expect draw("{wishes} --size 5 --key old.csv") == draw("{wishes} --size 5")
     expect read_file("old.csv") == csv
+  })
+}
+
+test "the map and the key are at the sea level that was asked for" with scenarios {
+  sea_level = each(-9000, -500, 0, 300, 9000)
+  with_small_keys(() => {
+    (island, grid) = (Island("skull", 3), Grid { shape: :hex, cells: 3 })
+    expect draw(
+      "skull --octaves 3 --size 20 --grid hex --cells 3 --sea-level {sea_level} --key new"
+    ) == Picture { island, size: 20, grid, sea_level }.paint(0, 20)
+    expect read_file("new") == key.text(island, grid, 12, sea_level)
+  })
+}
+
+test "a sea level that's refused is told what it has to be" with scenarios {
+  (level, words) = each(("9001", "9000"), ("2.5", "--sea-level"))
+  with_tool(() => {
+    refusal = run_command("Lull --sea-level {level} -o map.png")
+    expect refusal.exit_code == 2 and refusal.stderr.contains(words)
+    expect refusal.stdout == "" and read_file("map.png") is none
   })
 }
 
