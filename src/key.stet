@@ -2,7 +2,7 @@
 import ./bodies { Body }
 import ./cells { Name, NamedGrid }
 import ./grid { Grid }
-import ./sea { Sea, SeaLevel, feet }
+import ./sea { Sea, SeaLevel, feet, is_above }
 import ./terrain { Island, MapSize }
 
 // The key describes the map of this size, whatever size is drawn.
@@ -89,7 +89,7 @@ spec fn Contents.has_counted(
 }
 
 spec fn is_land(heights: [F32], level: SeaLevel, pixel: Int) -> Bool {
-  heights.get(pixel) is some(height) and Sea(level).is_land(height)
+  heights.get(pixel) is some(height) and is_above(height, level)
 }
 
 // Returns what each cell holds, by its name.
@@ -125,6 +125,7 @@ fn survey(grid: NamedGrid, size: MapSize, heights: [F32], level: SeaLevel) -> Li
 
     own = cells.cell_at(grid, size, pixel % size, pixel / size).name()
     prove every name in 0..10_000 { is_in_cell(grid, size, name, pixel) == (name == own) }
+    prove sea.is_land(height) == is_land(heights, level, pixel)
     prove range_list(0, pixel + 1) == range_list(0, pixel) + [pixel]
     by_name[own].add(height, found.at(pixel), sea)
   }
