@@ -187,6 +187,8 @@ simd fn draw_grid(lines: Lines, left: Int, block: Block, sea: Sea, edit colors: 
   lines.each_crossing(left, (row, covers) => {
     // No row is inked twice.
     invariant every later in row..strip_rows { colors[later] == (old colors)[later] }
+
+    // So the open sea shows through each row, inked or not.
     invariant every i in 0..strip_rows { keeps_sea((old colors)[i], block[i + 1], colors[i]) }
 
     colors[row] = under_lines(colors[row], block[row + 1], covers, sea)

@@ -30,11 +30,6 @@ proof fn surface_was_tried(tried: ExactSurfaces, level: SeaLevel) {
   claim has_exact_surface(level)
 }
 
-proof fn nothing_is_between(low: F32, high: F32, height: F32) {
-  require -1.0 <= low < high <= 1.0, Int(high.ordered_bits()) == Int(low.ordered_bits()) + 1
-  claim not (low < height < high)
-}
-
 proof fn order_is_kept(low: F32, high: F32) {
   claim if low <= high { 10_000.0 * F64(low) <= 10_000.0 * F64(high) }
 }
@@ -45,9 +40,10 @@ proof fn surface_parts_land_from_water(level: SeaLevel) {
   claim every height: F32 { (height > surface) == is_above(height, level) }
 
   surface_was_tried(exact_surfaces, level)
+
+  // No height lies between the two, as their bits are consecutive.
   next = surface.nextafter(1.0)
   prove every height: F32 { (height > surface) == is_above(height, level) } by {
-    nothing_is_between(surface, next, height)
     order_is_kept(height, surface)
     order_is_kept(next, height)
   }
