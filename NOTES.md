@@ -24,7 +24,7 @@ None.
 - The land swells under the mountains, so `--mountains` moves the coast a little, even with `--peaks flat`.
 - Any ground at or below `--sea-level` is water, so an island can have lakes. A map of only a few pixels may show no land.
 - Water's color goes by how far its bed is from the surface to the sea floor, at -10,000 feet. So the open sea has the same color at every sea level, and the shallows span fewer feet as the sea falls.
-- A sea that's lowered by thousands of feet can bare the slope where the ground is lowered toward the map's edges, and the shore is straighter there.
+- The sea bed is steeper than the lowlands, so it looks rugged once it's bared. Near -9000, the shore may run straight where the ground sinks toward the map's edges.
 - `--sea-level` reads its number as the other options do, so `+300` and `0300` are 300.
 - The sun is in the northwest, and only land is shaded.
 - A grid covers the sea too, and starts at the northwest corner. Hexes stand on a point. `--cells` without `--grid` is refused.

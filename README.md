@@ -6,6 +6,7 @@ Turns a seed and a few wishes about mountains and coasts into an island map for 
     tmp/island "Skull Rock" --mountains north --coast ragged -o tmp/skull-rock.png
     tmp/island 1742 --coast shattered --peaks towering --grid hex --cells 30 -o tmp/isles.png
     tmp/island 1742 --grid hex --cells 16 --labels -o tmp/crawl.png --key tmp/crawl.csv
+    tmp/island 1742 --sea-level 1000 -o tmp/flooded.png
 
 The seed is any word, phrase or number. The same seed and wishes bring back the same island at any size, so you can browse with `--size 400`, and then draw the one you like for printing.
 
@@ -16,6 +17,7 @@ The seed is any word, phrase or number. The same seed and wishes bring back the 
 | `--mountains` | `north`, `northeast`, `east`, `southeast`, `south`, `southwest`, `west`, `northwest`, `center` | the seed chooses |
 | `--peaks` | `flat`, `hills`, `high`, `towering` | `high` |
 | `--coast` | `smooth`, `natural`, `ragged`, `shattered` | `natural` |
+| `--sea-level` | whole feet above the usual sea level, from -9000 to 9000 | 0 |
 | `--grid` | `square`, `hex` | no grid |
 | `--cells` | how many of the grid's cells fit across the map | 25 |
 | `--labels` | prints each cell's name on the map | no names |
@@ -27,6 +29,11 @@ It exits with 2 for a mistake on the command line, such as sending the map and t
 On four cores with AVX-512, the default map takes about 0.025 s and 5 MB of memory, and one of 50,000 pixels square about 10 s and 40 MB. With only AVX2, it takes about half as long again. slow/evening.sh times an evening's worth of maps. Labels make a map take about twice as long. A key takes about 0.3 s and 70 MB.
 
 **The largest sizes are costly, and viewers may not open them.** Time and the file's size grow with the square of `--size`. The largest needs 1.6 GB of memory for each core, would take about two weeks on four, and has speckled shading. A viewer may need 10 GB to show even 50,000 pixels square, and many refuse far less.
+
+## Floods and ebbs
+`--sea-level 300` floods the lowlands, and `--sea-level -500` bares the sea bed. The ground doesn't move, and its heights are still measured from the usual sea level. A pixel is land if its height in feet, rounded up, is more than the level. Otherwise it's water, inland too.
+
+The shoreline and the shallows follow the new shore. Land that stays dry keeps its colors and shading, and bared sea bed has the beach's color. The border stays open sea. The key describes the map at that level, with its isles numbered afresh, and has only its header if the whole island drowns.
 
 ## A hex crawl
 `--key` and `--labels` each need `--grid`, with at most 80 cells across. A cell's name is two digits of column, then two of row. 0101 is the northwest cell that the map's north and west edges don't cut. Even rows of hexes lie half a hex east, and the hexes that those edges cut are in row 00 or column 00.
@@ -40,40 +47,43 @@ The key describes the 2,000-pixel map, whatever `--size` is. It's CSV, with a li
 | `cell` | its name |
 | `terrain` | the commonest kind of its land, or the higher on a tie: `beach` up to and including 130 feet, `plains` to 900, `forest` to 2,400, `hills` to 4,200, `mountains` to 7,200, and `snow` above. With no land, it's `water`, and `summit` and `isle` are empty |
 | `land` | the percentage of its pixels that are land, rounded up |
-| `summit` | its greatest height, in feet |
+| `summit` | its land's greatest height, in feet, rounded up. On bared sea bed, that's 0 or negative |
 | `water` | `sea`, `lake`, `both` or `none`. Water joins by pixels' sides. It's sea if it's joined to the border, or else a lake if it has 100 pixels or more |
 | `isle` | the isle with most pixels in it, or the lower number on a tie. Land joins by sides or corners. Isles are numbered from 1, most pixels first, and equal ones in reading order |
 
 ## How it works
 - src/noise.stet hashes lattice corners and blends octaves for a tile of 16 by 17 points at a time, in vector instructions (AVX2 or AVX-512 on x86-64). A tile's points share the corners of all but the finest octaves, so those are hashed once for the tile.
 - src/terrain.stet shapes the noise by src/wishes.stet, and lowers it toward the edges. It skips tiles that can only be open sea, and works out crags only where there's land.
+- src/sea.stet tells land from water, for both the map and the key.
 - src/picture.stet, palette.stet and grid.stet paint it, 16 pixels at a time. src/labels.stet then prints the names, in the strokes of digits.stet.
 - src/key.stet counts what each cell holds. src/cells.stet names the cells, and bodies.stet finds the sea, lakes and isles.
 - src/png.stet filters each band of 32 rows, and deflate.stet compresses it, with runs.stet, tally.stet, huffman.stet and packing.stet. src/output.stet makes the bands on all cores, and writes them.
 - src/plain.stet, plain_island.stet, plain_picture.stet, plain_key.stet and plain_deflate.tests do the same jobs the plain way, for the proofs and the tests to compare with. The lemmas are in src/proofs.
 
 ## What's proved and what's tested
-**Proved,** for every seed, wish and size. The proofs are about the source code, and about calls that return.
+**Proved,** for every seed, wish, size and sea level. The proofs are about the source code, and about calls that return.
 - **A seed and wishes give the island that src/plain_island.stet says,** which has its own copy of each step and number. The two share only std's hashes, and the code that packs octaves into vectors, which is proved to keep them as they are.
 - **Every height that's worked out is the plain point-by-point version's, bit for bit.** That covers the three ways to sample an octave, the order of the octaves, and the shortcuts around the mountain range and the crags. It stops at the blocks that `Strip.find_heights` hands to the painter.
 - **A pixel that's skipped as open sea is open sea in the plain version too, if** its noise is within the bounds that were worked out for its tile. The painter fills a block with open sea only if all its heights are the sea floor's. That the noise keeps to those bounds is only tested.
 - **Each pixel on the border, or within 1% of the map's width of it, has the open sea's height and color.** With a grid, its red, green and blue may each be up to 30% of the way to the ink's. Labels never change it. This doesn't rest on those bounds. It stops at the bytes that `Picture.paint_into` leaves, so getting them into the file is only tested.
+- **A height is taken for land just if it's above the sea level,** to the last bit, so raising the sea never turns water into land. The key's counts, below, are proved by that rule. That the map is painted by it, and that the key's isles and lakes follow it, are only tested.
 - **Every pixel of land counts in exactly one line of the key,** that of the one cell that holds its center. The lines are in order of name, and each has the right counts of its cell's pixels and land. It starts from the heights that the key is given, and stops at those counts. Gathering the heights, working out the columns and writing the CSV are only tested.
 - **The key is always asked for at 2,000 pixels,** whatever `--size` is.
 - **The filter's predictor is the one that PNG defines.** The rest of the filter, the compressor and the checksums are only tested.
 
-Two facts about exact rounding, in src/proofs/floats.stet, are shown by having the build try every number. Stet remarks that one of those is slow to work out, which takes about a second.
+Two facts about exact rounding, in src/proofs/floats.stet, and one about each sea level, in surface.stet, are shown by having the build try every number. Stet remarks that one of those is slow to work out, which takes about a second.
 
 **Only tested:**
 - The noise keeps to the bounds that skipping relies on, in generated tiles from maps of any size. The bound on its curvature is checked for the worst gradients, at points so placed that no higher peak can lie between them.
 - The real vector instructions give the plain version's heights (src/exact): on whole maps of up to 2,000 pixels, on bands of a 10,800-pixel poster and a 200,003-pixel map, and on parts of 480 maps of up to the largest size, wherever skipping starts or stops. On Linux with AVX-512, this and the nine files below are checked for AVX2 too. The code for arm64, and for x86-64 without AVX2, is only tested if the tests are run on such a processor.
-- The pixels equal the plain version's, on small generated maps, and on those whole maps and bands.
+- The pixels equal the plain version's, on small generated maps at any sea level, and on those whole maps and bands, which include a flood and two ebbs.
+- At each of the 18,001 sea levels, land starts where the feet, rounded up, pass the level, and water runs from surf to open sea. At a few, the shoreline follows the sea, dry land keeps its color, and bared sea bed has the beach's.
 - The compressor writes the plain version's bytes, and the files of nine maps and the poster are still those that the first version wrote. Only checksums like these would notice a change that's made to the command and to the plain versions alike.
-- The command line's seed and wishes are the ones that are drawn, and a larger map shows the same island.
-- On generated islands, land covers from a tenth to a half of the map, the high ground is on the wished side of the middle, and each kind of peak is higher than the last. Over a few islands together, the high ground is nearest to the wished compass point, and each kind of coast is longer than the last.
+- The command line's seed, wishes and sea level are the ones that are drawn, and a larger map shows the same island.
+- On generated islands at the usual sea level, land covers from a tenth to a half of the map, the high ground is on the wished side of the middle, and each kind of peak is higher than the last. Over a few islands together, the high ground is nearest to the wished compass point, and each kind of coast is longer than the last.
 - A grid's cells have clear middles and lines at their sides, if they're at least 8 pixels wide.
 - Water and land keep their own colors under shading, a grid and labels.
-- The key equals the plain version's, on small generated maps and on two of the real size, and is the owner's on four more. The cells that have land in it are those that are painted with land, and a cell's name changes only at the map's lines.
+- The key equals the plain version's, on small generated maps and on four of the real size, and is the owner's on nine more. At generated sea levels, the cells that have land in it are those that are painted with land, and a cell's name changes only at the map's lines.
 - Each label shows the name that the key gives that cell, and changes nothing but its own pixels, as in the plain version, which shares the digits' shapes. It's in the cell's upper half and clear of the lines, stands out from open sea to snow, and has smooth edges when it's large.
 - The PNG reads back as it was painted, and Python's zlib reads the poster and a full-sized map, which is drawn in under 10 s.
 - A file, a link and a pipe get the same bytes.
