@@ -61,20 +61,21 @@ The key describes the 2,000-pixel map, whatever `--size` is. It's CSV, with a li
 - src/plain.stet, plain_island.stet, plain_picture.stet, plain_key.stet and plain_deflate.tests do the same jobs the plain way, for the proofs and the tests to compare with. The lemmas are in src/proofs.
 
 ## What's proved and what's tested
-**Proved,** for every seed, wish, size and sea level. The proofs are about the source code, and about calls that return.
-- **A seed and wishes give the island that src/plain_island.stet says,** which has its own copy of each step and number. The two share only std's hashes, and the code that packs octaves into vectors, which is proved to keep them as they are.
-- **Every height that's worked out is the plain point-by-point version's, bit for bit.** That covers the three ways to sample an octave, the order of the octaves, and the shortcuts around the mountain range and the crags. It stops at the blocks that `Strip.find_heights` hands to the painter.
-- **A pixel that's skipped as open sea is open sea in the plain version too, if** its noise is within the bounds that were worked out for its tile. The painter fills a block with open sea only if all its heights are the sea floor's. That the noise keeps to those bounds is only tested.
-- **Each pixel on the border, or within 1% of the map's width of it, has the open sea's height and color.** With a grid, its red, green and blue may each be up to 30% of the way to the ink's. Labels never change it. This doesn't rest on those bounds. It stops at the bytes that `Picture.paint_into` leaves, so getting them into the file is only tested.
-- **A height is taken for land just if it's above the sea level,** to the last bit, so raising the sea never turns water into land. The key's counts, below, are proved by that rule. That the map is painted by it, and that the key's isles and lakes follow it, are only tested.
-- **Every pixel of land counts in exactly one line of the key,** that of the one cell that holds its center. The lines are in order of name, and each has the right counts of its cell's pixels and land. It starts from the heights that the key is given, and stops at those counts. Gathering the heights, working out the columns and writing the CSV are only tested.
-- **The key is always asked for at 2,000 pixels,** whatever `--size` is.
-- **The filter's predictor is the one that PNG defines.** The rest of the filter, the compressor and the checksums are only tested.
+**Proved,** for every seed, wish, size and sea level:
+- **The same seed and wishes give the same island.** They're proved to give the recipe in src/plain_island.stet, which is a separate copy of each step and number, apart from std's hashes.
+- **The vector code's heights are exactly the plain point-by-point version's,** wherever it works them out. To save time, it skips parts of the map that it estimates to be open sea. Those are proved to be open sea if the noise stays within the estimate. That it always does is only tested.
+- **The outer 1% of the map is open sea,** in height and in color, whatever that estimate says. A grid may tint it up to 30% of the way to the ink's color, and labels never touch it.
+- **Ground counts as land exactly when it's above the sea level,** so raising the sea never turns water into land. That the map is painted by this rule, and that the key's isles and lakes follow it, are only tested.
+- **Every pixel of land counts in exactly one line of the key,** that of the cell that holds its center. The lines are in order of name. Only the counts of each cell's pixels and land are proved. The columns that you read, which cells without land get a line, and that the cells are those drawn and labeled on the map, are only tested.
+- **The command always asks for the key of the 2,000-pixel map.** That the key then comes out the same at every `--size` is only tested.
+- **One step of writing the PNG, its Paeth predictor, is as the format defines it.**
 
-Two facts about exact rounding, in src/proofs/floats.stet, and one about each sea level, in surface.stet, are shown by having the build try every number. Stet remarks that one of those is slow to work out, which takes about a second.
+**The proofs stop short of the files that you get.** Reading your options, passing the heights to the painter and the key, coloring the map inside its border, and writing the PNG and the CSV are only tested. The proofs are about the source code, and don't rule out a crash.
+
+Three facts about rounding, in src/proofs/floats.stet and surface.stet, are shown by having the build try every number. Stet remarks that one of them is slow to work out, which takes about a second.
 
 **Only tested:**
-- The noise keeps to the bounds that skipping relies on, in generated tiles from maps of any size. The bound on its curvature is checked for the worst gradients, at points so placed that no higher peak can lie between them.
+- The noise stays within the estimate that skipping relies on, in generated tiles from maps of any size. The bound on its curvature is checked for the worst gradients, at points so placed that no higher peak can lie between them.
 - The real vector instructions give the plain version's heights (src/exact): on whole maps of up to 2,000 pixels, on bands of a 10,800-pixel poster and a 200,003-pixel map, and on parts of 480 maps of up to the largest size, wherever skipping starts or stops. On Linux with AVX-512, this and the nine files below are checked for AVX2 too. The code for arm64, and for x86-64 without AVX2, is only tested if the tests are run on such a processor.
 - The pixels equal the plain version's, on small generated maps at any sea level, and on those whole maps and bands, which include a flood and two ebbs.
 - At each of the 18,001 sea levels, land starts where the feet, rounded up, pass the level, and water runs from surf to open sea. At a few, the shoreline follows the sea, dry land keeps its color, and bared sea bed has the beach's.
