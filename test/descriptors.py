@@ -1,0 +1,53 @@
+#!/usr/bin/env python3
+# Sends the built program's outputs to descriptors, open and closed, as a shell script would.
+import subprocess
+import tempfile
+from pathlib import Path
+
+LULL = "Lull --coast smooth --peaks flat --grid hex --cells 2 --size 300"
+KEY = (Path(__file__).parent / "expected/lull.csv").read_bytes()
+OLD_FILES = {"map.png": b"my old map\n", "k.csv": b"my old key\n"}
+
+
+# Runs it beside the old files, with descriptors 0 to 2 open unless the arguments say otherwise.
+# Returns its exit code, its standard error, and each file that changed, with - for standard output.
+def run(arguments):
+    with tempfile.TemporaryDirectory(dir=".") as folder:
+        for name, old in OLD_FILES.items():
+            Path(folder, name).write_bytes(old)
+        command = ["bash", "-c", f'"$PROGRAM" {arguments}']
+        done = subprocess.run(command, cwd=folder, input=b"", capture_output=True)
+        now = {path.name: path.read_bytes() for path in Path(folder).iterdir()}
+
+    changed = {name: now.get(name) for name in {*now, *OLD_FILES}
+               if now.get(name) != OLD_FILES.get(name)}
+    if done.stdout:
+        changed["-"] = done.stdout
+    return done.returncode, done.stderr, changed
+
+
+# A file that the shell itself made is there, and empty.
+def is_refused(arguments, name, made=()):
+    code, message, changed = run(arguments)
+    assert code == 1, f"{arguments} exited with {code}"
+    assert changed == dict.fromkeys(made, b""), f"{arguments} changed {list(changed)}"
+    assert name.encode() in message, f"{arguments} said {message}"
+
+
+def writes(arguments, files):
+    code, message, changed = run(arguments)
+    assert (code, message) == (0, b""), f"{arguments} exited with {code}, and said {message}"
+    assert changed == files, f"{arguments} wrote the wrong bytes to some of {list(changed)}"
+
+
+MAP = run(f"{LULL} -o map.png")[2]["map.png"]
+
+# The owner's cases.
+is_refused("1742 --grid hex -o /dev/fd/7 --key k.csv", "/dev/fd/7")
+is_refused("1742 --grid hex -o /dev/fd/6 --key new.csv", "/dev/fd/6")
+is_refused(f"{LULL} -o /dev/fd/5 --key >(cat > piped)", "/dev/fd/5", made=["piped"])
+is_refused(f"{LULL} -o /dev/fd/5 --key /dev/fd/20 20> opened", "/dev/fd/5", made=["opened"])
+is_refused(f"{LULL} -o /dev/fd/5 --key -", "/dev/fd/5")
+is_refused(f"{LULL} -o - --key /dev/fd/7", "/dev/fd/7")
+writes(f"{LULL} -o map.png --key /dev/fd/1", {"map.png": MAP, "-": KEY})
+writes(f"{LULL} -o /dev/null --key -", {"-": KEY})
