@@ -31,6 +31,7 @@ def is_refused(arguments, name, made=()):
     code, message, changed = run(arguments)
     assert code == 1, f"{arguments} exited with {code}"
     assert changed == dict.fromkeys(made, b""), f"{arguments} changed {list(changed)}"
+    assert b"PNG" not in message and b"summit" not in message, f"{arguments} wrote to stderr"
     assert name.encode() in message, f"{arguments} said {message}"
 
 
@@ -51,3 +52,40 @@ is_refused(f"{LULL} -o /dev/fd/5 --key -", "/dev/fd/5")
 is_refused(f"{LULL} -o - --key /dev/fd/7", "/dev/fd/7")
 writes(f"{LULL} -o map.png --key /dev/fd/1", {"map.png": MAP, "-": KEY})
 writes(f"{LULL} -o /dev/null --key -", {"-": KEY})
+
+# Each kind of output that can be opened, and the file that the shell makes for it.
+GOOD_OUTPUTS = [
+    ("k.csv", []),
+    ("new", []),
+    ("-", []),
+    ("/dev/stderr", []),
+    (">(cat > piped)", ["piped"]),
+    ("/dev/fd/20 20> opened", ["opened"]),
+]
+
+
+def names_of(number):
+    link = Path(f"link-{number}")
+    link.symlink_to(f"/dev/fd/{number}")
+    return [f"/dev/fd/{number}", f"/dev/fd//{number}", f"/proc/self/fd/{number}", f"../{link}"]
+
+
+# A descriptor that isn't open is refused by any name, and the other output gets nothing. These
+# numbers go well past those that the program takes for itself.
+for number in range(3, 13):
+    for name in names_of(number):
+        for bad, other in ("-o", "--key"), ("--key", "-o"):
+            for good, made in GOOD_OUTPUTS:
+                is_refused(f"{LULL} {bad} {name} {other} {good}", name, made)
+
+    # Two of them are no place at all, so they aren't the same place.
+    is_refused(f"{LULL} -o /dev/fd/{number} --key /dev/fd/{number + 1}", "/dev/fd/")
+    is_refused(f"{LULL} -o /dev/fd/{number}", f"/dev/fd/{number}")
+    is_refused(f"{LULL} --key /dev/fd/{number}", f"/dev/fd/{number}")
+
+# One that's open gets just what was asked for, though the program would have taken its number.
+for number in range(3, 9):
+    both = f"-o /dev/fd/{number} {number}> a --key /dev/fd/{number + 1} {number + 1}> b"
+    writes(f"{LULL} {both}", {"a": MAP, "b": KEY})
+writes(f"{LULL} -o /dev/fd/7 7> a --key k.csv", {"a": MAP, "k.csv": KEY})
+writes(f"{LULL} -o >(cat > a) --key >(cat > b)", {"a": MAP, "b": KEY})
