@@ -15,6 +15,8 @@ None.
 9. Without `--labels`, a map's file stays the same to the byte. `--key` and `--labels` don't slow a run that has neither.
 10. It's the same island at every sea level: raising the sea never turns water into land, and the map and the key agree on which is which.
 11. Without `--sea-level`, or with 0, every map and key stays the same to the byte, and as fast.
+12. If either output can't be opened, the run exits with 1, and neither gets a byte. A descriptor that wasn't open when I started the command can't be opened, whatever its number.
+13. Exit 0 means that each output holds just what I asked for there, whole.
 
 ## Other rules
 - A seed is taken exactly as it's typed, so `Skull` and `skull`, or `7` and `07`, are different islands.

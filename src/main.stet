@@ -97,6 +97,9 @@ fn run(key_size: MapSize) -> u8 {
 // The map is written while the key's file is open, so neither changes unless both can be opened.
 fn write_files(options: Options, map: Picture, key_size: MapSize) {
   key_file = options.key else return write_map(options, map)
+  output.check(key_file.path())
+  if options.out is some(out) { output.check(out.path()) }
+
   csv = key.text(map.island, map.grid else panic("--key needs --grid"), key_size, map.sea_level)
   io.save_or_print(key_file.path(), add => {
     write_map(options, map)

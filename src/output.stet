@@ -82,12 +82,40 @@ pub fn write(map: Picture, to: Path?) {
   })
 }
 
+type TrialOver {}
+
+// A name such as /dev/fd/7 leads to whichever file has that number, so if the user left it closed,
+// it could come to mean the other output. So call this on both before either is opened.
+pub fn check(to: Path?) {
+  path = to else return
+  if is_closed(path) { fail io.error(path, :closed) }
+
+  // What's there already isn't tried, as that would end a named pipe for its reader.
+  found = io.stat(path) catch _ { return }
+  if found is not none { return }
+  io.save_with(path, _ => fail TrialOver {}) catch e {
+    match e {
+      TrialOver(_) => {}
+      // A save calls a name that's missing from /dev invalid.
+      io.Error { reason: :invalid, .. } => fail io.error(path, :missing)
+      io.Error { reason, .. } => fail io.error(path, reason)
+    }
+  }
+}
+
+// Whether it's a descriptor that the user left closed, and that the runtime has taken for itself.
+// Those aren't any kind of file.
+fn is_closed(path: Path) -> Bool {
+  (io.stat(path)?.kind == :unknown) catch _ { false }
+}
+
 // Whether two outputs lead to one file, which needn't exist yet. With no path, it's wherever
 // standard output goes. If that can't be told of a path, its save will report any trouble.
 pub fn is_same_place(first: Path?, second: Path?) -> Bool {
   if first is none and second is none { return true }
 
   (a, b) = (first else "/dev/stdout", second else "/dev/stdout")
+  if is_closed(a) or is_closed(b) { return false }
   (io.is_same_file(a, b) or is_same_name(a, b)) catch _ { false }
 }
 
