@@ -50,6 +50,11 @@ is_refused(f"{LULL} -o /dev/fd/5 --key >(cat > piped)", "/dev/fd/5", made=["pipe
 is_refused(f"{LULL} -o /dev/fd/5 --key /dev/fd/20 20> opened", "/dev/fd/5", made=["opened"])
 is_refused(f"{LULL} -o /dev/fd/5 --key -", "/dev/fd/5")
 is_refused(f"{LULL} -o - --key /dev/fd/7", "/dev/fd/7")
+is_refused("x --grid hex -o map.png --key - >&-", "standard output")
+is_refused("x --grid hex -o map.png --key /dev/stdout >&-", "/dev/stdout")
+is_refused("x --grid hex -o new.png --key /dev/fd/1 >&-", "/dev/fd/1")
+writes(f"{LULL} -o map.png --key k.csv >&-", {"map.png": MAP, "k.csv": KEY})
+writes(f"{LULL} -o map.png --key - > /dev/null", {"map.png": MAP})
 writes(f"{LULL} -o map.png --key /dev/fd/1", {"map.png": MAP, "-": KEY})
 writes(f"{LULL} -o /dev/null --key -", {"-": KEY})
 
