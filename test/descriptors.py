@@ -26,7 +26,7 @@ def run(arguments):
     return done.returncode, done.stderr, changed
 
 
-# A file that the shell itself made is there, and empty.
+# A file that the shell itself made is there, and empty. With standard error closed, pass no name.
 def is_refused(arguments, name, made=()):
     code, message, changed = run(arguments)
     assert code == 1, f"{arguments} exited with {code}"
@@ -94,3 +94,31 @@ for number in range(3, 9):
     writes(f"{LULL} {both}", {"a": MAP, "b": KEY})
 writes(f"{LULL} -o /dev/fd/7 7> a --key k.csv", {"a": MAP, "k.csv": KEY})
 writes(f"{LULL} -o >(cat > a) --key >(cat > b)", {"a": MAP, "b": KEY})
+
+# So is a standard stream that's closed, or that can't be written to.
+for number, stream in enumerate(["stdin", "stdout", "stderr"]):
+    usual = [f"/dev/{stream}", f"/dev/fd/{number}"] + ["-"] * (number == 1)
+    ways = [(name, f"{number}>&-") for name in {*usual, f"/dev//{stream}", *names_of(number)}]
+    if number > 0:
+        ways += [(name, f"{number}< map.png") for name in usual]
+
+    for name, closing in sorted(ways):
+        said = "" if number == 2 else "standard output" if name == "-" else name
+        for bad, other in ("-o", "--key"), ("--key", "-o"):
+            for good, made in [*GOOD_OUTPUTS, ("/dev/null", [])]:
+                if good not in usual:
+                    is_refused(f"{LULL} {bad} {name} {other} {good} {closing}", said, made)
+
+        is_refused(f"{LULL} --key {name} {closing}", said)
+        is_printed = number == 1 and name in usual
+        is_refused(f"{LULL} -o {name} {closing}", "standard output" if is_printed else said)
+
+# A closed stream doesn't get in the way of the others, or of /dev/null.
+writes(f"{LULL} -o map.png --key /dev/null <&- >&- 2>&-", {"map.png": MAP})
+writes(f"{LULL} -o - --key /dev/stdin 0> a 2>&-", {"-": MAP, "a": KEY})
+writes(f"{LULL} -o map.png --key /dev/stdout <&- > /dev/null 2>&-", {"map.png": MAP})
+writes(f"{LULL} -o map.png --key /dev/stderr <&- >&- 2> /dev/null", {"map.png": MAP})
+
+# Two names for standard output are still one place.
+assert run(f"{LULL} -o - --key - >&-")[0] == 2
+assert run(f"{LULL} -o /dev/null --key - > /dev/null")[0] == 2
