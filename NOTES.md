@@ -37,6 +37,8 @@ None.
 - A cell keeps its name and its line in the key even if its label is left off.
 - The map and the key go to the same place if their names lead to one file, however they're spelled or linked. `-` counts as wherever standard output goes. Two new names that differ only in case count as two places, even on a disk that ignores case.
 - The key's file is opened first and written last, so no key is printed or saved for a map that failed.
+- A standard output or error that's open only for reading counts as closed. A closed one is no place at all, so it's never the same place as the other output, except in `-o - --key -`.
+- /dev/null takes an output only by that name, or as standard output or error. By way of any other descriptor or link, it can't be opened.
 - A file that's already there is replaced.
 - Ctrl-C may leave a hidden `.NAME.….saving~` beside a file, until that name is next written.
 - The limits on `--size` and `--octaves` are where 32-bit floats run out of precision.

@@ -3,7 +3,8 @@ stet 55 sha384:26ddffcae810c9e652173bd82c143449b901fbec22662ef3d37be99e9c436ea6b
 // All that this program may access. If its code needs more, stet check says what to add.
 limits src/main.stet
   may edit $--out, $--key
-  may read /dev/stdout  // to tell whether - leads to the other file
+  // To tell whether - leads to the other file, and whether a standard stream is closed.
+  may read /dev/stdout, /dev/fd/1, /dev/fd/2, /dev/null
 
 // This check of the vector code only prints.
 limits src/exact/main.stet
