@@ -24,11 +24,16 @@ The seed is any word, phrase or number. The same seed and wishes bring back the 
 | `--size` | the width and height in pixels, from 2 to 16,777,216 | 2000 |
 | `--octaves` | layers of ever finer detail, from 1 to 20 | 8 |
 
-It exits with 2 for a mistake on the command line, such as sending the map and the key to the same place, and then writes nothing. It exits with 1 if a file can't be written. If either can't be opened, neither changes, and a later failure leaves each one whole, old or new.
-
 On four cores with AVX-512, the default map takes about 0.025 s and 5 MB of memory, and one of 50,000 pixels square about 10 s and 40 MB. With only AVX2, it takes about half as long again. slow/evening.sh times an evening's worth of maps. Labels make a map take about twice as long. A key takes about 0.3 s and 70 MB.
 
 **The largest sizes are costly, and viewers may not open them.** Time and the file's size grow with the square of `--size`. The largest needs 1.6 GB of memory for each core, would take about two weeks on four, and has speckled shading. A viewer may need 10 GB to show even 50,000 pixels square, and many refuse far less.
+
+## Files, pipes and failures
+It exits with 0 when each output holds just what you asked for there, whole. It exits with 2 for a mistake on the command line, such as sending the map and the key to the same place, and then writes nothing.
+
+It exits with 1 if an output can't be written. If either can't be opened, neither gets a byte. That includes a descriptor that wasn't open when the command started, such as `/dev/fd/7` without `7> map.png`, or `-` after `>&-`. A later failure, such as a full disk, leaves each file whole, old or new, though a pipe or a descriptor may have been sent a part.
+
+If the map and the key go to two named pipes, read both at once. `cat map.pipe; cat key.pipe` waits forever.
 
 ## Floods and ebbs
 `--sea-level 300` floods the lowlands, and `--sea-level -500` bares the sea bed. The ground doesn't move, and its heights are still measured from the usual sea level. A pixel is land if its height in feet, rounded up, is more than the level. Otherwise it's water, inland too.
@@ -89,5 +94,6 @@ Three facts about rounding, in src/proofs/floats.stet and surface.stet, are show
 - The PNG reads back as it was painted, and Python's zlib reads the poster and a full-sized map, which is drawn in under 10 s.
 - A file, a link and a pipe get the same bytes.
 - A run that fails or is killed leaves each file old or new, and changes neither if one can't be opened. Two names for one place are refused.
+- A closed descriptor is refused, and the other output gets nothing: on Linux, for each number up to 12, by several names, and beside a file, a pipe or another descriptor. One that's open gets just its map or key.
 
 **Checked as it runs:** the limits on an octave's and an island's numbers, which the proofs rely on, and the indexes and integer sums that the compiler didn't prove safe.
