@@ -40,5 +40,5 @@ None.
 - A standard output or error that's open only for reading counts as closed. A closed one is no place at all, so it's never the same place as the other output, except in `-o - --key -`.
 - /dev/null takes an output only by that name, or as standard output or error. By way of any other descriptor or link, it can't be opened.
 - A file that's already there is replaced.
-- Ctrl-C may leave a hidden `.NAME.….saving~` beside a file, until that name is next written.
+- A run that's cut short, as by Ctrl-C, `kill` or a closed pipe, may leave a hidden `.NAME.….saving~` beside a file. Later writes needn't clear it.
 - The limits on `--size` and `--octaves` are where 32-bit floats run out of precision.

@@ -35,6 +35,8 @@ It exits with 1 if an output can't be written. If either can't be opened, neithe
 
 If the map and the key go to two named pipes, read both at once. `cat map.pipe; cat key.pipe` waits forever.
 
+**A run that's cut short may leave hidden files.** Each file is written as `.NAME.….saving~` in its own folder, and renamed when it's whole. That stays behind, and may be as large as the map, if the run ends by Ctrl-C, `kill`, a crash or a power cut, or by a closed pipe, as in `-o - --key k | head -c 1`. The next write to that name usually removes one, but those from runs that overlapped may stay for good. You can safely delete them whenever no run is writing to that folder. Deleting one that's in use makes its run fail, and leaves the old file.
+
 ## Floods and ebbs
 `--sea-level 300` floods the lowlands, and `--sea-level -500` bares the sea bed. The ground doesn't move, and its heights are still measured from the usual sea level. A pixel is land if its height in feet, rounded up, is more than the level. Otherwise it's water, inland too.
 
