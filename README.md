@@ -40,7 +40,9 @@ If the map and the key go to two named pipes, read both at once. `cat map.pipe; 
 ## Floods and ebbs
 `--sea-level 300` floods the lowlands, and `--sea-level -500` bares the sea bed. The ground doesn't move, and its heights are still measured from the usual sea level. A pixel is land if its height in feet, rounded up, is more than the level. Otherwise it's water, inland too.
 
-The shoreline and the shallows follow the new shore. Land that stays dry keeps its colors and shading, and bared sea bed has the beach's color. The border stays open sea. The key describes the map at that level, with its isles numbered afresh, and has only its header if the whole island drowns.
+The shoreline and the shallows follow the new shore. Apart from the shoreline's ink, land that stays dry keeps its colors and shading, and bared sea bed has the beach's color. The border stays open sea. The key describes the map at that level, with its isles numbered afresh, and has only its header if the whole island drowns.
+
+**Specks of shoreline can appear where there's no water.** A dry pixel is inked if its own slope would soon reach the sea level, even if the ground levels out first. So steep ground just above the level may be darkened, most of all on a large map with many octaves. In `1742 --coast ragged --size 10800 --octaves 14`, the dry pixel at (3991, 4865) is #f9e9b1 at `--sea-level -3000`, and #8b8c70 at -500.
 
 ## A hex crawl
 `--key` and `--labels` each need `--grid`, with at most 80 cells across. A cell's name is two digits of column, then two of row. 0101 is the northwest cell that the map's north and west edges don't cut. Even rows of hexes lie half a hex east, and the hexes that those edges cut are in row 00 or column 00.
@@ -85,7 +87,7 @@ Three facts about rounding, in src/proofs/floats.stet and surface.stet, are show
 - The noise stays within the estimate that skipping relies on, in generated tiles from maps of any size. The bound on its curvature is checked for the worst gradients, at points so placed that no higher peak can lie between them.
 - The real vector instructions give the plain version's heights (src/exact): on whole maps of up to 2,000 pixels, on bands of a 10,800-pixel poster and a 200,003-pixel map, and on parts of 480 maps of up to the largest size, wherever skipping starts or stops. On Linux with AVX-512, this and the nine files below are checked for AVX2 too. The code for arm64, and for x86-64 without AVX2, is only tested if the tests are run on such a processor.
 - The pixels equal the plain version's, on small generated maps at any sea level, and on those whole maps and bands, which include a flood and two ebbs.
-- At each of the 18,001 sea levels, land starts where the feet, rounded up, pass the level, and water runs from surf to open sea. At a few, the shoreline follows the sea, dry land keeps its color, and bared sea bed has the beach's.
+- At each of the 18,001 sea levels, land starts where the feet, rounded up, pass the level, and water runs from surf to open sea. At a few, the shoreline follows the sea, dry land that's clear of its ink keeps its color, and bared sea bed has the beach's.
 - The compressor writes the plain version's bytes, and the files of nine maps and the poster are still those that the first version wrote. Only checksums like these would notice a change that's made to the command and to the plain versions alike.
 - The command line's seed, wishes and sea level are the ones that are drawn, and a larger map shows the same island.
 - On generated islands at the usual sea level, land covers from a tenth to a half of the map, the high ground is on the wished side of the middle, and each kind of peak is higher than the last. Over a few islands together, the high ground is nearest to the wished compass point, and each kind of coast is longer than the last.
