@@ -60,6 +60,8 @@ The key describes the 2,000-pixel map, whatever `--size` is. It's CSV, with a li
 | `water` | `sea`, `lake`, `both` or `none`. Water joins by pixels' sides. It's sea if it's joined to the border, or else a lake if it has 100 pixels or more |
 | `isle` | the isle with most pixels in it, or the lower number on a tie. Land joins by sides or corners. Isles are numbered from 1, most pixels first, and equal ones in reading order |
 
+The key goes by height alone, so `--peaks hills` may give a few `mountains` cells.
+
 ## How it works
 - src/noise.stet hashes lattice corners and blends octaves for a tile of 16 by 17 points at a time, in vector instructions (AVX2 or AVX-512 on x86-64). A tile's points share the corners of all but the finest octaves, so those are hashed once for the tile.
 - src/terrain.stet shapes the noise by src/wishes.stet, and lowers it toward the edges. It skips tiles that can only be open sea, and works out crags only where there's land.
@@ -93,7 +95,7 @@ Three facts about rounding, in src/proofs/floats.stet and surface.stet, are show
 - On generated islands at the usual sea level, land covers from a tenth to a half of the map, the high ground is on the wished side of the middle, and each kind of peak is higher than the last. Over a few islands together, the high ground is nearest to the wished compass point, and each kind of coast is longer than the last.
 - A grid's cells have clear middles and lines at their sides, if they're at least 8 pixels wide.
 - Water and land keep their own colors under shading, a grid and labels.
-- The key equals the plain version's, on small generated maps and on four of the real size, and is the owner's on nine more. At generated sea levels, the cells that have land in it are those that are painted with land, and a cell's name changes only at the map's lines.
+- The key equals the plain version's, on small generated maps and on four of the real size, and is the owner's on ten more. At generated sea levels, the cells that have land in it are those that are painted with land, and a cell's name changes only at the map's lines.
 - Each label shows the name that the key gives that cell, and changes nothing but its own pixels, as in the plain version, which shares the digits' shapes. It's in the cell's upper half and clear of the lines, stands out from open sea to snow, and has smooth edges when it's large.
 - The PNG reads back as it was painted, and Python's zlib reads the poster and a full-sized map, which is drawn in under 10 s.
 - A file, a link and a pipe get the same bytes.

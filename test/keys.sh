@@ -15,6 +15,7 @@ key_is skull-rock "Skull Rock" --mountains north --coast ragged --grid hex --cel
 key_is skull-rock "Skull Rock" --mountains north --coast ragged --grid hex --cells 8 \
   --size 320 --labels -o map.png
 key_is 1742 1742 --coast shattered --peaks towering --grid hex --cells 16
+key_is 1742-hills 1742 --peaks hills --grid hex --cells 14
 key_is 468688 468688 --mountains north --octaves 6 --grid square --cells 7
 for size in 2 2000 16777216; do
   key_is lull Lull --coast smooth --peaks flat --grid hex --cells 2 --size $size
