@@ -95,7 +95,7 @@ for number in range(3, 9):
 writes(f"{LULL} -o /dev/fd/7 7> a --key k.csv", {"a": MAP, "k.csv": KEY})
 writes(f"{LULL} -o >(cat > a) --key >(cat > b)", {"a": MAP, "b": KEY})
 
-# So is a standard stream that's closed, or that can't be written to.
+# A standard stream that's closed, or open only for reading, is refused in the same way.
 for number, stream in enumerate(["stdin", "stdout", "stderr"]):
     usual = [f"/dev/{stream}", f"/dev/fd/{number}"] + ["-"] * (number == 1)
     ways = [(name, f"{number}>&-") for name in {*usual, f"/dev//{stream}", *names_of(number)}]
@@ -119,6 +119,6 @@ writes(f"{LULL} -o - --key /dev/stdin 0> a 2>&-", {"-": MAP, "a": KEY})
 writes(f"{LULL} -o map.png --key /dev/stdout <&- > /dev/null 2>&-", {"map.png": MAP})
 writes(f"{LULL} -o map.png --key /dev/stderr <&- >&- 2> /dev/null", {"map.png": MAP})
 
-# Two names for standard output are still one place.
+# Giving - twice is a mistake even if it's closed, and /dev/null is a place like any other.
 assert run(f"{LULL} -o - --key - >&-")[0] == 2
 assert run(f"{LULL} -o /dev/null --key - > /dev/null")[0] == 2
