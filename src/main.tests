@@ -10,7 +10,7 @@ fn with_tool(scene: fn()) {
 
 const old_files: [(Str, [u8])] = [("old.png", "last week's map"), ("old.csv", "last week's key")]
 
-// test/keys.py has keys of the real size.
+// test/keys.sh has keys of the real size.
 fn with_small_keys(scene: fn()) {
   scenarios.run(() => run(12), autostart: false, files: old_files, scene)
 }
@@ -113,6 +113,34 @@ test "a mistake on the command line is refused, and nothing is written" with sce
     expect refusal.exit_code == 2
     expect refusal.stderr.starts_with("island: ")
     expect refusal.stdout == "" and read_file("new") is none
+    expect_old_files()
+  })
+}
+
+// Most of these have a second mistake too, which goes unmentioned.
+test "options that don't go together are told the first thing that's wrong" with scenarios {
+  (options, message) = each(
+    ("--labels --cells 81", "--labels needs --out"),
+    ("--grid hex --labels --key -", "--labels needs --out"),
+    ("--labels --key -", "--labels needs --out"),
+    ("--cells 81", "--out is needed"),
+    ("-o - --key - --labels --cells 81", "--cells needs --grid"),
+    ("-o - --key - --labels", "--key needs --grid"),
+    ("-o - --key - --labels --grid hex --cells 81", "--key needs --cells of at most 80"),
+    ("-o old.png --labels --size 100", "--labels needs --grid"),
+    (
+      "-o old.png --labels --grid hex --cells 81 --size 100",
+      "--labels needs --cells of at most 80",
+    ),
+    (
+      "-o - --key - --labels --grid hex --cells 80",
+      "--labels needs cells at least 40 pixels wide, so use --size 3200 or more",
+    ),
+    ("-o old.png --key ./old.png --grid hex", "--out and --key can't go to the same place"),
+  )
+  with_tool(() => {
+    expect run_command("Lull {options}")
+      == CommandResult { exit_code: 2, stderr: "island: {message} (see --help)\n" }
     expect_old_files()
   })
 }

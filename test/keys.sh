@@ -21,6 +21,14 @@ for size in 2 2000 16777216; do
   key_is lull Lull --coast smooth --peaks flat --grid hex --cells 2 --size $size
 done
 
+# A cell of lake alone, the usual 25 cells, lines through pixels' centers, and both ends of the sea.
+key_is 48-lake 48 --coast shattered --mountains center --octaves 2 --grid hex --cells 16
+spire="Spire --peaks towering --mountains center"
+key_is spire-highest-sea $spire --grid hex --sea-level 9000
+key_is spire-squares $spire --grid square --cells 32 --sea-level 8000
+key_is spire-lowest-sea Spire --octaves 20 --mountains southwest --grid hex --cells 3 \
+  --sea-level -9000
+
 # It exits with this code and these words, prints nothing, and leaves the files as they were.
 stops() {
   code=$1 words=$2 found=0
