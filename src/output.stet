@@ -4,7 +4,6 @@ import file_details
 import io
 import parallel
 import system { FsError }
-import ./adler { Adler }
 import ./picture { Picture }
 import ./png { Piece }
 
@@ -35,22 +34,16 @@ Band is parallel.Step {
 
 // Writes each band as soon as it's ready, while the other cores go on with the next ones.
 fn write_as_painted(map: Picture, edit file: Writer) {
-  file.add(png.file_start(map.size))
-  var slots = List<List<Piece>>()
-  (_, checksum, _) = parallel.run_ahead(
+  var assembler = png.Assembler(map.size), slots = List<List<Piece>>()
+  _ = parallel.run_ahead(
     next: (number, _) => if number < png.band_count(map.size) { some(number) } else { none },
     planner: (),
     plan: (_, number) => ((), [Band { map, number }]),
     edit slots,
     parallel.Limits { items: bands_ahead },
-    total: Adler {},
-    add: (checksum, piece) => {
-      file.add(piece.chunk)
-      checksum.followed_by(piece.checksum)
-    },
+    total: (),
+    add: (_, piece) => assembler.put(piece, bytes => file.add(bytes)),
   )
-
-  file.add(png.file_end(checksum))
 }
 
 // If that can't be told, the save will meet the same trouble, and report it.

@@ -105,31 +105,40 @@ pub fn piece(size: Int, number: Int, paint: pure fn(Int, Int, Size, edit [u8])) 
   Piece { chunk: finish_chunk(bytes), checksum }
 }
 
-// What comes before the pieces.
-pub fn file_start(size: Int) -> List<u8> {
+fn file_start(size: Int) -> List<u8> {
   side = u32(size).be_bytes()
   header = concat([side, side, [u8(8), 2, 0, 0, 0]])  // 8-bit RGB, not interlaced
   concat([signature, chunk("IHDR", header), chunk("IDAT", zlib_header)])
 }
 
-// What comes after pieces whose checksums join into this one.
-pub fn file_end(checksum: Adler) -> List<u8> {
+fn file_end(checksum: Adler) -> List<u8> {
   concat([chunk("IDAT", concat([deflate.last_block, checksum.bytes()])), chunk("IEND", "")])
+}
+
+// Turns a picture's pieces into a file. It has to be given all of them, from north to south.
+pub type Assembler { size: Int, done: Int = 0, checksum: Adler = Adler {} }
+
+pub fn Assembler.new(size: Int) -> Assembler { Assembler { size } }
+
+// Passes the next piece to `add`, with the file's start before the first and its end after the
+// last.
+pub fn Assembler.put<E>(edit self, next: Piece, add: fn([u8]) fails E) {
+  if @done == 0 { add(file_start(@size)) }
+  add(next.chunk)
+  @done += 1
+  @checksum = @checksum.followed_by(next.checksum)
+  if @done == band_count(@size) { add(file_end(@checksum)) }
 }
 
 // Passes a whole file to `add`, making a batch of pieces at a time on all cores.
 pub fn write<E>(size: Int, paint: pure fn(Int, Int, Size, edit [u8]), add: fn([u8]) fails E) {
   require size >= 1
 
-  add(file_start(size))
-  var checksum = Adler {}
+  var assembler = Assembler(size)
   for first in 0..band_count(size) by batch_bands {
     count = min(batch_bands, band_count(size) - first)
     for made in parallel.filled_by(count, i => piece(size, first + i, paint)) {
-      add(made.chunk)
-      checksum = checksum.followed_by(made.checksum)
+      assembler.put(made, add)
     }
   }
-
-  add(file_end(checksum))
 }
