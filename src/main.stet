@@ -2,6 +2,7 @@
 import cli
 import io
 import ./cells { most_cells }
+import ./destinations { Destination }
 import ./grid { CellCount, Grid, Shape }
 import ./key
 import ./labels { least_cell_pixels }
@@ -61,7 +62,9 @@ fn Options.refusal(self) -> LogLine? {
     }
   }
 
-  if @out is some(out) and @key is some(key) and output.is_same_place(out.path(), key.path()) {
+  if @out is some(out)
+      and @key is some(key)
+      and Destination { path: out.path() }.is_same_place(Destination { path: key.path() }) {
     return "--out and --key can't go to the same place"
   }
 
@@ -94,11 +97,13 @@ fn run(key_size: MapSize) -> u8 {
   0
 }
 
-// The map is written while the key's file is open, so neither changes unless both can be opened.
+// Both are checked before either is opened, since a name such as /dev/fd/7 that the user left
+// closed could come to mean the other one. The map is written while the key's file is open, so
+// neither changes unless both can be opened.
 fn write_files(options: Options, map: Picture, key_size: MapSize) {
   key_file = options.key else return write_map(options, map)
-  output.check(key_file.path())
-  if options.out is some(out) { output.check(out.path()) }
+  Destination { path: key_file.path() }.check()
+  if options.out is some(out) { Destination { path: out.path() }.check() }
 
   csv = key.text(map.island, map.grid else panic("--key needs --grid"), key_size, map.sea_level)
   io.save_or_print(key_file.path(), add => {
