@@ -1,7 +1,7 @@
 // island SEED [--out FILE] [--key FILE] [OPTIONS]
 import cli
 import io
-import ./cells { most_cells }
+import ./cells { NamedGrid, most_cells }
 import ./destinations { Destination }
 import ./grid { CellCount, Grid, Shape }
 import ./key
@@ -13,6 +13,8 @@ import ./sea { SeaLevel }
 import ./terrain { Island, MapSize }
 import ./wishes { Coast, Peaks, Region, Wishes }
 
+// `cells` has no default, so that it can be refused without --grid. Its help is a comment, which
+// can't name this, so a test holds the two together.
 const usual_cells = 25
 
 // Draws an island map for a tabletop game, as a PNG.
@@ -30,13 +32,6 @@ data Options {
   size: MapSize = 2000,      // the map's width and height
   octaves: OctaveCount = 8,  // how many layers of ever finer detail
 }
-  where not labels or out is not none, "--labels needs --out",
-    out is not none or key is not none, "--out is needed",
-    cells is none or grid is not none, "--cells needs --grid",
-    key is none or grid is not none, "--key needs --grid",
-    key is none or (cells else usual_cells) <= most_cells, "--key needs --cells of at most 80",
-    not labels or grid is not none, "--labels needs --grid",
-    not labels or (cells else usual_cells) <= most_cells, "--labels needs --cells of at most 80"
 
 Options is cli.Cli {
   seed as "SEED",
@@ -53,23 +48,57 @@ Options is cli.Cli {
   octaves as "--octaves N"
 }
 
-// Finds the mistakes that a `where` can't word, or can't see.
-fn Options.refusal(self) -> LogLine? {
-  if @labels {
-    least = least_cell_pixels * (@cells else usual_cells)
-    if @size < least {
-      return "--labels needs cells at least 40 pixels wide, so use --size {least} or more"
-    }
+// What a command line asks for, once its options are known to go together.
+data Request { picture: Picture, map_to: Destination?, key: KeyRequest? }
+
+data KeyRequest { grid: NamedGrid, to: Destination }
+
+// Every rule that's about more than one option is here. Only the first that's broken is reported.
+fn Options.request(self) -> Request {
+  if @labels and @out is none { fail mistake("--labels needs --out") }
+  if @out is none and @key is none { fail mistake("--out is needed") }
+  if @cells is not none and @grid is none { fail mistake("--cells needs --grid") }
+
+  grid = @grid.map(shape => Grid { shape, cells: @cells else usual_cells })
+  map_to = @out.map(file => Destination { path: file.path() })
+  wanted_key = @key.map(file => KeyRequest {
+    grid: named_for("--key", grid),
+    to: Destination { path: file.path() },
+  })
+
+  if @labels { check_room_for_labels(named_for("--labels", grid), @size) }
+  if map_to is some(to) and wanted_key is some(wanted) and to.is_same_place(wanted.to) {
+    fail mistake("--out and --key can't go to the same place")
   }
 
-  if @out is some(out)
-      and @key is some(key)
-      and Destination { path: out.path() }.is_same_place(Destination { path: key.path() }) {
-    return "--out and --key can't go to the same place"
+  wished = Wishes { coast: @coast, mountains: @mountains, peaks: @peaks }
+  picture = Picture {
+    island: Island(@seed, @octaves, wished),
+    size: @size,
+    grid,
+    has_labels: @labels,
+    sea_level: @sea_level,
   }
 
-  none
+  Request { picture, map_to, key: wanted_key }
 }
+
+// Returns the grid, for an option that needs its cells to have names.
+fn named_for(option: Literal, grid: Grid?) -> NamedGrid {
+  drawn = grid else fail mistake("{option} needs --grid")
+  NamedGrid.of(drawn) else fail mistake("{option} needs --cells of at most {most_cells}")
+}
+
+fn check_room_for_labels(grid: NamedGrid, size: MapSize) {
+  least = least_cell_pixels * grid.cells
+  if size < least {
+    fail mistake(
+      "--labels needs cells at least {least_cell_pixels} pixels wide, so use --size {least} or more"
+    )
+  }
+}
+
+fn mistake(message: LogLine) -> cli.Error { cli.invalid("island", message) }
 
 fn main() -> u8 {
   // Whatever --size is, the key is that of the 2,000-pixel map.
@@ -80,19 +109,8 @@ fn main() -> u8 {
 
 // The tests pass a smaller size, as they aren't optimized.
 fn run(key_size: MapSize) -> u8 {
-  options = cli.read<Options>("island") catch e { return cli.report(e) }
-  if options.refusal() is some(reason) { return cli.report(cli.invalid("island", reason)) }
-
-  wished = Wishes { coast: options.coast, mountains: options.mountains, peaks: options.peaks }
-  map = Picture {
-    island: Island(options.seed, options.octaves, wished),
-    size: options.size,
-    grid: options.grid.map(shape => Grid { shape, cells: options.cells else usual_cells }),
-    has_labels: options.labels,
-    sea_level: options.sea_level,
-  }
-
-  write_files(options, map, key_size) catch e { return io.report(1, "island: {e}") }
+  request = cli.read<Options>("island").request() catch e { return cli.report(e) }
+  write_files(request, key_size) catch e { return io.report(1, "island: {e}") }
 
   0
 }
@@ -100,18 +118,18 @@ fn run(key_size: MapSize) -> u8 {
 // Both are checked before either is opened, since a name such as /dev/fd/7 that the user left
 // closed could come to mean the other one. The map is written while the key's file is open, so
 // neither changes unless both can be opened.
-fn write_files(options: Options, map: Picture, key_size: MapSize) {
-  key_file = options.key else return write_map(options, map)
-  Destination { path: key_file.path() }.check()
-  if options.out is some(out) { Destination { path: out.path() }.check() }
+fn write_files(request: Request, key_size: MapSize) {
+  wanted = request.key else return write_map(request)
+  wanted.to.check()
+  if request.map_to is some(to) { to.check() }
 
-  csv = key.text(map.island, map.grid else panic("--key needs --grid"), key_size, map.sea_level)
-  io.save_or_print(key_file.path(), add => {
-    write_map(options, map)
+  csv = key.text(request.picture.island, wanted.grid, key_size, request.picture.sea_level)
+  io.save_or_print(wanted.to.path, add => {
+    write_map(request)
     add(csv)
   })
 }
 
-fn write_map(options: Options, map: Picture) {
-  if options.out is some(out) { output.write(map, out.path()) }
+fn write_map(request: Request) {
+  if request.map_to is some(to) { output.write(request.picture, to.path) }
 }

@@ -79,6 +79,12 @@ test "a seed brings back its own island" with scenarios {
   })
 }
 
+test "the help gives the usual number of cells" with scenarios {
+  with_tool(() => {
+    expect run_command("--help").stdout.contains("fit across the map ({usual_cells} by default)")
+  })
+}
+
 table Mistake | arguments: Str {
   no_seed     | "-o old.png"
   no_file     | "skull"
