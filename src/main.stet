@@ -7,7 +7,7 @@ import ./grid { CellCount, Grid, Shape }
 import ./key
 import ./labels { least_cell_pixels }
 import ./noise { OctaveCount }
-import ./output
+import ./output { KeyRequest, Request }
 import ./picture { Picture }
 import ./sea { SeaLevel }
 import ./terrain { Island, MapSize }
@@ -47,11 +47,6 @@ Options is cli.Cli {
   size as "--size PIXELS",
   octaves as "--octaves N"
 }
-
-// What a command line asks for, once its options are known to go together.
-data Request { picture: Picture, map_to: Destination?, key: KeyRequest? }
-
-data KeyRequest { grid: NamedGrid, to: Destination }
 
 // Every rule that's about more than one option is here. Only the first that's broken is reported.
 fn Options.request(self) -> Request {
@@ -110,26 +105,7 @@ fn main() -> u8 {
 // The tests pass a smaller size, as they aren't optimized.
 fn run(key_size: MapSize) -> u8 {
   request = cli.read<Options>("island").request() catch e { return cli.report(e) }
-  write_files(request, key_size) catch e { return io.report(1, "island: {e}") }
+  output.write(request, key_size) catch e { return io.report(1, "island: {e}") }
 
   0
-}
-
-// Both are checked before either is opened, since a name such as /dev/fd/7 that the user left
-// closed could come to mean the other one. The map is written while the key's file is open, so
-// neither changes unless both can be opened.
-fn write_files(request: Request, key_size: MapSize) {
-  wanted = request.key else return write_map(request)
-  wanted.to.check()
-  if request.map_to is some(to) { to.check() }
-
-  csv = key.text(request.picture.island, wanted.grid, key_size, request.picture.sea_level)
-  io.save_or_print(wanted.to.path, add => {
-    write_map(request)
-    add(csv)
-  })
-}
-
-fn write_map(request: Request) {
-  if request.map_to is some(to) { output.write(request.picture, to.path) }
 }
