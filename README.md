@@ -69,7 +69,7 @@ The key goes by height alone, so `--peaks hills` may give a few `mountains` cell
 - src/picture.stet, palette.stet and grid.stet paint it, 16 pixels at a time. src/labels.stet then prints the names, in the strokes of digits.stet.
 - src/key.stet counts what each cell holds. src/cells.stet names the cells, and bodies.stet finds the sea, lakes and isles.
 - src/png.stet filters each band of 32 rows, and deflate.stet compresses it, with runs.stet, tally.stet, huffman.stet and packing.stet. src/output.stet makes the bands on all cores, and writes them.
-- src/plain.stet, plain_island.stet, plain_picture.stet, plain_key.stet and plain_deflate.tests do the same jobs the plain way, for the proofs and the tests to compare with. The lemmas are in src/proofs.
+- src/plain_heights.stet, plain_island.stet, plain_picture.stet, plain_key.stet and plain_deflate.tests do the same jobs the plain way, for the proofs and the tests to compare with. The lemmas are in src/proofs.
 
 ## What's proved and what's tested
 **Proved,** for every seed, wish, size and sea level:

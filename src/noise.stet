@@ -2,13 +2,13 @@
 //
 // Each row of a tile is one vector, and each `for k in 0..lanes` is a run of vector instructions.
 // The octaves are the outer loop, so each point still adds its own in order, and gets exactly the
-// sum that plain.stet does. Neighboring points mostly have the same lattice corners around them, so
-// the corners of all but the finest octaves are hashed once for the whole tile.
+// sum that plain_heights.stet does. Neighboring points mostly have the same lattice corners around
+// them, so the corners of all but the finest octaves are hashed once for the whole tile.
 part proofs/point_noise, proofs/tile_noise
 
 import splitmix
 import cpu/simd512
-import ./plain
+import ./plain_heights
 import ./plain_island
 import ./proofs/floats { is_minus_zero, whole_part }
 import ./tables

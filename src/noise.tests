@@ -1,4 +1,4 @@
-import ./plain
+import ./plain_heights
 
 // From -2 to 2, which is twice as far out as a map goes.
 fn coordinate(n: i16) -> F32 { F32(n) / 16_384.0 }
@@ -23,8 +23,8 @@ test "a tile of points gets exactly the plain version's noise" (
   for row in 0..rows {
     y = tile.ys[row]
     for k, x in tile.xs {
-      expect hills[row][k].bits() == plain.rolling(layers.octaves, x, y).bits()
-      expect crests[row][k].bits() == plain.ridged(layers.octaves, x, y).bits()
+      expect hills[row][k].bits() == plain_heights.rolling(layers.octaves, x, y).bits()
+      expect crests[row][k].bits() == plain_heights.ridged(layers.octaves, x, y).bits()
     }
   }
 }

@@ -1,8 +1,8 @@
 // The plain version of the key, which the tests and src/exact hold the command's to. Like
-// plain.stet, it shares only data with that code, and the command doesn't use it.
+// plain_heights.stet, it shares only data with that code, and the command doesn't use it.
 import ./bodies { Body }
 import ./grid { Grid, Shape }
-import ./plain
+import ./plain_heights
 import ./terrain { Island, MapSize }
 
 // Where a cell's center is, in widths of a cell.
@@ -143,6 +143,7 @@ pub fn text_of(grid: Grid, size: Int, heights: [F32], level: Int) -> Text {
 }
 
 pub fn text(island: Island, grid: Grid, size: MapSize, level: Int) -> Text {
-  heights = List.filled_by(size * size, at => plain.height(island, size, at % size, at / size))
+  heights =
+    List.filled_by(size * size, at => plain_heights.height(island, size, at % size, at / size))
   text_of(grid, size, heights, level)
 }

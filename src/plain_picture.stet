@@ -6,7 +6,7 @@ import ./grid { Grid, Shape }
 import ./labels { advance, cell_width, ink_reach, land_inks, lift, rim_reach, water_inks }
 import ./palette { Color, by_depth, by_height }
 import ./picture { Picture, land_grid_ink, shore_ink, water_grid_ink }
-import ./plain
+import ./plain_heights
 import ./plain_key
 
 fn channel(value: F32) -> u8 { u8((value + 0.5).to_int_clamped(0, 255)) }
@@ -116,7 +116,7 @@ pub fn paint(map: Picture, top: Int, bottom: Int) -> List<u8> {
   last = map.size - 1
   heights = List.filled_by(bottom - top + 2, i => {
     row = (top + i - 1).clamp(0, last)
-    List.filled_by(map.size, column => plain.height(map.island, map.size, column, row))
+    List.filled_by(map.size, column => plain_heights.height(map.island, map.size, column, row))
   })
 
   var pixels = List<u8>()

@@ -12,7 +12,7 @@ import ./noise {
   ByRow, Field, Lanes, Layers, OctaveCount, Outline, RowCount, Tile, is_on_map, lanes, larger,
   map_edge, smaller, tile_rows, zeros,
 }
-import ./plain
+import ./plain_heights
 import ./plain_island
 import ./proofs/floats { is_minus_zero }
 import ./wishes { Region, Wishes }
@@ -346,7 +346,7 @@ pub simd fn Island.tile_heights(
   top: Corner,
   rows: RowCount,
 ) -> Field {
-  // They're exactly those of `plain.height`, which claims to return `pixel_height` too.
+  // They're exactly those of `plain_heights.height`, which claims to return `pixel_height` too.
   claim every row in 0..rows, k in 0..lanes {
     identical(result[row][k], @pixel_height(size, left + k, top + row))
   }

@@ -1,6 +1,6 @@
 import crc
 import sim
-import ./plain
+import ./plain_heights
 import ./wishes { Coast, Peaks }
 
 type SmallSize = Int where 2 <= it <= 40
@@ -16,7 +16,7 @@ test "heights are exactly the plain version's" (
   island = Island(seed, octaves, wished)
   for row, heights in island.all_heights(size) {
     for column, height in heights {
-      expect height.bits() == plain.height(island, size, column, row).bits()
+      expect height.bits() == plain_heights.height(island, size, column, row).bits()
       expect height.is_finite()
     }
   }
@@ -35,7 +35,8 @@ test "a tile of a map of any size has exactly the plain version's heights" (
   heights = island.tile_heights(size, left, top, rows)
   for row in 0..min(rows, size - top) {
     for k in 0..min(lanes, size - left) {
-      expect heights[row][k].bits() == plain.height(island, size, left + k, top + row).bits()
+      expect heights[row][k].bits()
+        == plain_heights.height(island, size, left + k, top + row).bits()
     }
   }
 }
@@ -63,12 +64,16 @@ test "an island's noise keeps to its outlines, in a tile of a map of any size" (
     corners = List
       .filled_by(
         4,
-        i => plain.rolling(outline.coarse.octaves, xs[i % 2 * lanes], ys[i / 2 * tile_rows]),
+        i => plain_heights.rolling(
+          outline.coarse.octaves,
+          xs[i % 2 * lanes],
+          ys[i / 2 * tile_rows],
+        ),
       )
       .sorted_by(value => value)
     (low, high) = (corners[0] - outline.slack, corners[3] + outline.slack)
     for y in ys {
-      expect xs.all(x => low <= plain.rolling(layers.octaves, x, y) <= high)
+      expect xs.all(x => low <= plain_heights.rolling(layers.octaves, x, y) <= high)
     }
   }
 }

@@ -6,7 +6,7 @@ import /src/grid { Grid, Shape }
 import /src/key
 import /src/noise { OctaveCount, lanes, tile_rows }
 import /src/picture { Picture }
-import /src/plain
+import /src/plain_heights
 import /src/plain_key
 import /src/plain_picture
 import /src/sea { SeaLevel }
@@ -18,7 +18,7 @@ const block_rows = 2 * tile_rows
 fn has_plain_heights(map: Picture, top: Int, bottom: Int) -> Bool {
   for i, heights in map.island.heights(map.size, top, bottom) {
     for column in 0..map.size {
-      expected = plain.height(map.island, map.size, column, top + i)
+      expected = plain_heights.height(map.island, map.size, column, top + i)
       if heights[column].bits() != expected.bits() { return false }
     }
   }
@@ -65,7 +65,7 @@ fn sample_strip(number: Int) -> Sample {
     sample.with_land += Int(block.any(row => row.any(height => height > 0.0)))
     for row in 0..block_rows {
       for k in 0..min(lanes, size - at * lanes) {
-        expected = plain.height(island, size, at * lanes + k, top + row)
+        expected = plain_heights.height(island, size, at * lanes + k, top + row)
         sample.wrong += Int(block[row][k].bits() != expected.bits())
       }
     }

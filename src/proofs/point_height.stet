@@ -1,5 +1,5 @@
-// The height of one point, a stage at a time. The claims in terrain.stet and in plain.stet tie both
-// versions to these, and the lemmas say why the vector code's shortcuts change nothing.
+// The height of one point, a stage at a time. The claims in terrain.stet and in plain_heights.stet
+// tie both versions to these, and the lemmas say why the vector code's shortcuts change nothing.
 part of terrain
 
 spec fn rolling_at(layers: Layers, x: F32, y: F32) -> F32 {
@@ -58,7 +58,7 @@ pub spec fn Island.height_at(self, x: F32, y: F32) -> F32 {
   lowered(@ground_at(x, y), edge_share(x) * edge_share(y), x, y)
 }
 
-// This is what `plain.height` returns, for a pixel that's on the map.
+// This is what `plain_heights.height` returns, for a pixel that's on the map.
 pub spec fn Island.pixel_height(self, size: MapSize, column: Int, row: Int) -> F32 {
   @height_at(position(column, size), position(row, size))
 }

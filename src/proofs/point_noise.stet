@@ -112,7 +112,7 @@ proof fn gradient_is_plain(key: u32, column: Int, row: Int, corner: Int) {
   spec left = u32.wrap(column * column_step)
   spec top = u32.wrap(row * row_step) +% key
   claim identical(
-    plain.gradient(key, column + corner % 2, row + corner / 2),
+    plain_heights.gradient(key, column + corner % 2, row + corner / 2),
     (gradient_part(left, top, 2 * corner), gradient_part(left, top, 2 * corner + 1)),
   )
 
@@ -124,7 +124,7 @@ spec fn plain_term(key: u32, across: F32, down: F32, i: Int, j: Int) -> F32 {
   require -4e6 <= across <= 4e6, -4e6 <= down <= 4e6, 0 <= i <= 1, 0 <= j <= 1
 
   (column, row) = (whole_part(across), whole_part(down))
-  (along_x, along_y) = plain.gradient(key, column + i, row + j)
+  (along_x, along_y) = plain_heights.gradient(key, column + i, row + j)
   along_x * (across - F32(column) - F32(i)) + along_y * (down - F32(row) - F32(j))
 }
 
