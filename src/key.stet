@@ -85,22 +85,22 @@ spec fn Contents.has_counted(
   0 <= end <= heights.size
     and @pixels == range_list(0, end).count(pixel => is_in_cell(grid, size, name, pixel))
     and @land == range_list(0, end)
-      .count(pixel => is_in_cell(grid, size, name, pixel) and is_land(heights, level, pixel))
+      .count(pixel => is_in_cell(grid, size, name, pixel) and is_land_pixel(heights, level, pixel))
 }
 
-spec fn is_land(heights: [F32], level: SeaLevel, pixel: Int) -> Bool {
+spec fn is_land_pixel(heights: [F32], level: SeaLevel, pixel: Int) -> Bool {
   heights.get(pixel) is some(height) and is_above(height, level)
 }
 
 // Returns what each cell holds, by its name.
-fn survey(grid: NamedGrid, size: MapSize, heights: [F32], level: SeaLevel) -> List<Contents> {
+fn count_cells(grid: NamedGrid, size: MapSize, heights: [F32], level: SeaLevel) -> List<Contents> {
   claim result.size == 10_000
   claim every name in 0..10_000 {
     result[name].has_counted(grid, size, name, heights, level, heights.size)
   }
 
   claim every pixel in 0..heights.size {
-    if is_land(heights, level, pixel) {
+    if is_land_pixel(heights, level, pixel) {
       any name in 0..10_000 {
         is_in_cell(grid, size, name, pixel) and result[name].land > 0
       }
@@ -116,7 +116,7 @@ fn survey(grid: NamedGrid, size: MapSize, heights: [F32], level: SeaLevel) -> Li
     }
 
     invariant every done in 0..pixel {
-      if is_land(heights, level, done) {
+      if is_land_pixel(heights, level, done) {
         any name in 0..10_000 {
           is_in_cell(grid, size, name, done) and by_name[name].land > 0
         }
@@ -125,7 +125,7 @@ fn survey(grid: NamedGrid, size: MapSize, heights: [F32], level: SeaLevel) -> Li
 
     own = cells.cell_at(grid, size, pixel % size, pixel / size).name()
     prove every name in 0..10_000 { is_in_cell(grid, size, name, pixel) == (name == own) }
-    prove sea.is_land(height) == is_land(heights, level, pixel)
+    prove sea.is_land(height) == is_land_pixel(heights, level, pixel)
     prove range_list(0, pixel + 1) == range_list(0, pixel) + [pixel]
     by_name[own].add(height, found.at(pixel), sea)
   }
@@ -139,7 +139,7 @@ data Line { name: Name, contents: Contents }
 fn lines(grid: NamedGrid, size: MapSize, heights: [F32], level: SeaLevel) -> List<Line> {
   // Every pixel of land is in a line's cell, no cell has two lines, and each counts just its own.
   claim every pixel in 0..heights.size {
-    if is_land(heights, level, pixel) {
+    if is_land_pixel(heights, level, pixel) {
       any line in result { is_in_cell(grid, size, line.name, pixel) }
     }
   }
@@ -149,7 +149,7 @@ fn lines(grid: NamedGrid, size: MapSize, heights: [F32], level: SeaLevel) -> Lis
     line.contents.has_counted(grid, size, line.name, heights, level, heights.size)
   }
 
-  by_name = survey(grid, size, heights, level)
+  by_name = count_cells(grid, size, heights, level)
   var listed = List<Line>()
   for name, contents in by_name {
     invariant every line in listed { line.name < name }
