@@ -1,7 +1,7 @@
 // A playing grid to draw over the map.
 import masks
-import ./noise { Lanes, lanes, zeros }
 import ./tables
+import ./vectors { Lanes, lanes, zeros }
 
 pub type Shape = square | hex
 pub type CellCount = Int where it >= 1

@@ -12,6 +12,7 @@ import ./plain_heights
 import ./plain_island
 import ./proofs/floats { is_minus_zero, whole_part }
 import ./tables
+import ./vectors { Lanes, lanes, larger, smaller, zeros }
 
 // Coordinates are F32s, which can't place a point inside the cells of any finer octave.
 pub type OctaveCount = Int where 1 <= it <= 20
@@ -55,19 +56,6 @@ pub fn octaves(seed: u64, count: OctaveCount, frequency: F32, gain: F32) -> List
   }
 
   layers
-}
-
-pub const lanes = 16
-pub type Lanes = [F32; lanes]
-pub const zeros: Lanes = [0.0; lanes]
-
-// Unlike `min` and `max`, these are one instruction each, as they don't look out for NaN or -0.
-pub inline fn smaller(a: F32, b: F32) -> F32 {
-  if a < b { a } else { b }
-}
-
-pub inline fn larger(a: F32, b: F32) -> F32 {
-  if a > b { a } else { b }
 }
 
 pub const tile_rows = 17

@@ -8,10 +8,10 @@ import cpu/simd512
 import ./cells
 import ./grid { Grid, Lines, strip_rows }
 import ./labels
-import ./noise { Lanes, lanes, larger, smaller, zeros }
 import ./palette { Color, Pixel }
 import ./sea { Sea, SeaLevel }
 import ./terrain { Block, Island, MapSize, is_border, is_sea_floor, sea_block, sea_floor }
+import ./vectors { Lanes, lanes, larger, smaller, zeros }
 
 pub data Picture {
   island: Island,

@@ -9,12 +9,12 @@ import masks
 import splitmix
 import cpu/simd512
 import ./noise {
-  ByRow, Field, Lanes, Layers, OctaveCount, Outline, RowCount, Tile, is_on_map, lanes, larger,
-  map_edge, smaller, tile_rows, zeros,
+  ByRow, Field, Layers, OctaveCount, Outline, RowCount, Tile, is_on_map, map_edge, tile_rows,
 }
 import ./plain_heights
 import ./plain_island
 import ./proofs/floats { is_minus_zero }
+import ./vectors { Lanes, lanes, larger, smaller, zeros }
 import ./wishes { Region, Wishes }
 
 // A map's side in pixels. Past this, an F32 can't tell a pixel's position from its neighbor's.

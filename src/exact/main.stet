@@ -4,13 +4,14 @@ import parallel
 import random
 import /src/grid { Grid, Shape }
 import /src/key
-import /src/noise { OctaveCount, lanes, tile_rows }
+import /src/noise { OctaveCount, tile_rows }
 import /src/picture { Picture }
 import /src/plain_heights
 import /src/plain_key
 import /src/plain_picture
 import /src/sea { SeaLevel }
 import /src/terrain { Island, MapSize, sea_block }
+import /src/vectors { lanes }
 import /src/wishes { Coast, Peaks, Wishes }
 
 const block_rows = 2 * tile_rows
