@@ -1,43 +1,42 @@
 // The Adler-32 checksum, which ends a zlib stream.
 import cpu/simd512
+import ./vectors { byte_lanes }
 
 const modulus = 65_521
 
 // The checksum of `size` bytes.
 pub data Adler { low: Int = 1, high: Int = 0, size: Int = 0 }
 
-const block = 64  // the bytes in a vector
-
 // A group's sums fit in 16 bits, and a span's in 32.
-const group_blocks = 16
-const group = group_blocks * block
+const group_vectors = 16
+const group = group_vectors * byte_lanes
 const span_groups = 256
 
-// Each lane sums its own byte of every block, as `low` would, and those sums, as `high` would.
+// Each lane sums its own byte of every vector, as `low` would, and those sums, as `high` would.
 simd fn of_groups(bytes: [u8]) -> Adler {
   require bytes.size % group == 0, bytes.size <= span_groups * group
 
   simd512.enable()
-  var lows = [u32(0); block], highs = [u32(0); block]
+  var lows = [u32(0); byte_lanes], highs = [u32(0); byte_lanes]
   for first in 0..bytes.size by group {
-    var low = [u16(0); block], high = [u16(0); block]
-    for i in 0..group_blocks {
-      for k in 0..block {
-        low[k] += bytes[first + i * block + k]
+    var low = [u16(0); byte_lanes], high = [u16(0); byte_lanes]
+    for i in 0..group_vectors {
+      for k in 0..byte_lanes {
+        low[k] += bytes[first + i * byte_lanes + k]
         high[k] += low[k]
       }
     }
 
-    for k in 0..block {
-      highs[k] += group_blocks * lows[k] + high[k]
+    for k in 0..byte_lanes {
+      highs[k] += group_vectors * lows[k] + high[k]
       lows[k] += low[k]
     }
   }
 
   var low = 1, high = bytes.size
-  for k in 0..block {
+  for k in 0..byte_lanes {
     low += lows[k]
-    high += block * Int(highs[k]) - k * Int(lows[k])
+    high += byte_lanes * Int(highs[k]) - k * Int(lows[k])
   }
 
   Adler { low: low % modulus, high: high % modulus, size: bytes.size }

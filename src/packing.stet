@@ -2,8 +2,7 @@
 import cpu/simd512
 import ./huffman { Code }
 import ./runs { Run }
-
-const block = 64  // the bytes in a vector
+import ./vectors { ByteLanes, byte_lanes, zero_bytes }
 
 // Where the next bits go: after `count` bits of the byte at `at`, which are `bits`.
 pub data Cursor { at: Size, bits: u64 = 0, count: Int where 0 <= it < 8 = 0 }
@@ -35,13 +34,13 @@ fn CodeTables.new(codes: [Code]) -> CodeTables {
   tables
 }
 
-inline fn look_up(table: [u8; 256], literals: [u8; block]) -> [u8; block] {
-  var found = [u8(0); block]
-  for first in 0..256 by block {
-    var quarter = [u8(0); block]
-    for k in 0..block { quarter[k] = table[first + k] }
-    for k in 0..block {
-      entry = quarter[literals[k] % block]
+inline fn look_up(table: [u8; 256], literals: ByteLanes) -> ByteLanes {
+  var found = zero_bytes
+  for first in 0..256 by byte_lanes {
+    var quarter = zero_bytes
+    for k in 0..byte_lanes { quarter[k] = table[first + k] }
+    for k in 0..byte_lanes {
+      entry = quarter[literals[k] % byte_lanes]
       found[k] = if literals[k] >= u8(first) { entry } else { found[k] }
     }
   }
@@ -49,7 +48,7 @@ inline fn look_up(table: [u8; 256], literals: [u8; block]) -> [u8; block] {
   found
 }
 
-const batch_size = 16 * block
+const batch_size = 16 * byte_lanes
 
 // The code and its length for each token of a batch, in two bytes apiece.
 data Batch {
@@ -66,12 +65,12 @@ inline fn Batch.set(edit self, at: Int, bits: u16, length: u8) {
 inline fn Batch.set_literals(edit self, tables: CodeTables, tokens: [u8]) {
   require tokens.size == batch_size
 
-  for at in 0..batch_size by block {
-    var literals = [u8(0); block]
-    for k in 0..block { literals[k] = tokens[at + k] }
+  for at in 0..batch_size by byte_lanes {
+    var literals = zero_bytes
+    for k in 0..byte_lanes { literals[k] = tokens[at + k] }
     (low, high) = (look_up(tables.low, literals), look_up(tables.high, literals))
     length = look_up(tables.length, literals)
-    for k in 0..block { @set(at + k, u16(low[k]) | (u16(high[k]) << 8), length[k]) }
+    for k in 0..byte_lanes { @set(at + k, u16(low[k]) | (u16(high[k]) << 8), length[k]) }
   }
 }
 
@@ -106,8 +105,8 @@ data Eights {
   byte_before: [u64; batch_eights + 1] = [0; batch_eights + 1],  // the 8 bits that come before
 }
 
-// Joins a block's tokens, from the eight that's numbered `first` on.
-inline fn Eights.join_block(edit self, batch: Batch, first: Int) {
+// Joins a vector's tokens, from the eight that's numbered `first` on.
+inline fn Eights.join_vector(edit self, batch: Batch, first: Int) {
   var fours = [u64(0); 16], lengths = [u64(0); 16]
   for k in 0..16 { (fours[k], lengths[k]) = batch.four(8 * first + 4 * k) }
   var lefts = [u64(0); 8], left_lengths = [u64(0); 8]
@@ -136,8 +135,8 @@ inline fn Cursor.put_batch(
 ) {
   require 0 <= count <= batch_size
 
-  whole = count / block * 8
-  for first in 0..whole by 8 { eights.join_block(batch, first) }
+  whole = count / byte_lanes * 8
+  for first in 0..whole by 8 { eights.join_vector(batch, first) }
 
   var end = u64(@count)
   for i in 0..whole {

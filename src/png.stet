@@ -6,6 +6,7 @@ import parallel
 import cpu/simd512
 import ./adler { Adler }
 import ./deflate
+import ./vectors { byte_lanes, zero_bytes }
 
 // This doesn't depend on the machine, so neither do the file's bytes.
 const band_rows = 32
@@ -46,22 +47,20 @@ inline fn paeth(left: u8, above: u8, corner: u8) -> u8 {
   if to_low <= to_high.saturating_sub(to_low) { low } else { nearer }
 }
 
-const block = 64  // the bytes in a vector
-
 // It goes from right to left, so that a pixel's neighbor hasn't been changed yet.
 simd fn subtract_paeth(above: [u8], edit row: [u8]) {
   require row.size >= 3, above.size == row.size
 
   simd512.enable()
   var end = row.size
-  while end >= block + 3 {
-    at = end - block
-    var rest = [u8(0); block]
-    for k in 0..block {
+  while end >= byte_lanes + 3 {
+    at = end - byte_lanes
+    var rest = zero_bytes
+    for k in 0..byte_lanes {
       rest[k] = row[at + k] -% paeth(row[at + k - 3], above[at + k], above[at + k - 3])
     }
 
-    for k in 0..block { row[at + k] = rest[k] }
+    for k in 0..byte_lanes { row[at + k] = rest[k] }
     end = at
   }
 

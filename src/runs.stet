@@ -2,11 +2,10 @@
 import masks
 import cpu/simd512
 import ./tables
+import ./vectors { byte_lanes, zero_bytes }
 
 const min_run = 4  // A run of three may be sent too, but its literals are usually shorter.
 const max_run = 258
-
-const block = 64  // the bytes in a vector
 
 // A run's symbol, and the extra bits that follow its code. They end with a 0, which is the code for
 // a distance of 1.
@@ -35,11 +34,11 @@ pub data Squeeze { taken: Size = 0, kept: Size = 0, runs: List<Run> = [] }
 // Keeps the bytes up to `end` as they are.
 inline fn Squeeze.keep(edit self, edit bytes: [u8], end: Size) {
   count = end - @taken
-  if count <= block and @kept + block <= @taken and @taken + block <= bytes.size {
+  if count <= byte_lanes and @kept + byte_lanes <= @taken and @taken + byte_lanes <= bytes.size {
     // Copying too much is quicker, and spoils only what has been taken already.
-    var moved = [u8(0); block]
-    for k in 0..block { moved[k] = bytes[@taken + k] }
-    for k in 0..block { bytes[@kept + k] = moved[k] }
+    var moved = zero_bytes
+    for k in 0..byte_lanes { moved[k] = bytes[@taken + k] }
+    for k in 0..byte_lanes { bytes[@kept + k] = moved[k] }
   } else {
     bytes.copy_items(@taken, @kept, count)
   }
@@ -65,7 +64,7 @@ inline fn Squeeze.replace(edit self, edit bytes: [u8], start: Size, end: Size) {
 inline fn repeats(bytes: [u8], at: Size) -> u64 {
   require at >= 1
 
-  if at + block <= bytes.size {
+  if at + byte_lanes <= bytes.size {
     return masks.bitmask_x64(k => bytes[at + k] == bytes[at + k - 1])
   }
 
@@ -78,11 +77,11 @@ inline fn repeats(bytes: [u8], at: Size) -> u64 {
 pub simd fn squeeze(edit bytes: [u8]) -> Squeeze {
   simd512.enable()
   var done = Squeeze {}, next = repeats(bytes, 1), start = 0, in_run: u64 = 0
-  for at in 1..bytes.size by block {
-    // Reading a block ahead also keeps the reads clear of what `replace` writes.
-    here = replace(edit next, repeats(bytes, at + block))
+  for at in 1..bytes.size by byte_lanes {
+    // Reading a vector ahead also keeps the reads clear of what `replace` writes.
+    here = replace(edit next, repeats(bytes, at + byte_lanes))
     var fours = here
-    for i in 1..min_run { fours &= (here >> i) | (next <<% (block - i)) }
+    for i in 1..min_run { fours &= (here >> i) | (next <<% (byte_lanes - i)) }
 
     var edges = fours ^ ((fours <<% 1) | in_run)
     if edges == 0 { continue }
@@ -99,7 +98,7 @@ pub simd fn squeeze(edit bytes: [u8]) -> Squeeze {
       edges = masks.clear_first_set_bit(edges)
     }
 
-    in_run = fours >> (block - 1)
+    in_run = fours >> (byte_lanes - 1)
   }
 
   done.keep(edit bytes, bytes.size)

@@ -6,10 +6,7 @@
 import masks
 import cpu/simd512
 import ./tables
-
-const block = 64  // the bytes in a vector
-type Block = [u8; block]
-const zeros: Block = [0; block]
+import ./vectors { ByteLanes, byte_lanes, zero_bytes }
 
 // A byte's bin is its value plus `reach`. The last bin stands for all those that are further out.
 const reach: u8 = 31
@@ -17,16 +14,16 @@ const far_bin: u8 = 63
 
 const planes = 8
 
-const plane_bits: [Block; planes] = tables.filled_by(plane => {
+const plane_bits: [ByteLanes; planes] = tables.filled_by(plane => {
   tables.filled_by(bin => if bin / 8 == plane and bin != far_bin { u8(1) << (bin % 8) } else { 0 })
 })
 
-const group = 16 * block
+const group = 16 * byte_lanes
 
 // Adds two bits to each column of `sums`, and returns the carries.
-inline fn add_bits(edit sums: Block, a: Block, b: Block) -> Block {
-  var carries = zeros
-  for k in 0..block {
+inline fn add_bits(edit sums: ByteLanes, a: ByteLanes, b: ByteLanes) -> ByteLanes {
+  var carries = zero_bytes
+  for k in 0..byte_lanes {
     carries[k] = (sums[k] & a[k]) | (sums[k] & b[k]) | (a[k] & b[k])
     sums[k] = sums[k] ^ a[k] ^ b[k]
   }
@@ -35,11 +32,11 @@ inline fn add_bits(edit sums: Block, a: Block, b: Block) -> Block {
 }
 
 // A sum for each column of bits, as its ones, twos, fours and eights.
-type Digits = [Block; 4]
+type Digits = [ByteLanes; 4]
 
-// Adds 16 blocks of bits to the digits, and returns the sixteens.
-inline fn add_sixteen(edit digits: Digits, bits: fn(Int) -> Block) -> Block {
-  var twos = [zeros; 8], fours = [zeros; 4], eights = [zeros; 2]
+// Adds 16 vectors of bits to the digits, and returns the sixteens.
+inline fn add_sixteen(edit digits: Digits, bits: fn(Int) -> ByteLanes) -> ByteLanes {
+  var twos = [zero_bytes; 8], fours = [zero_bytes; 4], eights = [zero_bytes; 2]
   for i in 0..8 {
     twos[i] = add_bits(edit digits[0], bits(2 * i), bits(2 * i + 1))
   }
@@ -55,14 +52,14 @@ inline fn add_sixteen(edit digits: Digits, bits: fn(Int) -> Block) -> Block {
   add_bits(edit digits[3], eights[0], eights[1])
 }
 
-inline fn look_up(table: Block, bins: Block) -> Block {
-  var bits = zeros
-  for k in 0..block { bits[k] = table[bins[k] % block] }
+inline fn look_up(table: ByteLanes, bins: ByteLanes) -> ByteLanes {
+  var bits = zero_bytes
+  for k in 0..byte_lanes { bits[k] = table[bins[k] % byte_lanes] }
   bits
 }
 
 // Counts each set bit `weight` times, for the value that it stands for.
-simd fn count_bits(edit counts: [Int], plane: Int, bits: Block, weight: Int) {
+simd fn count_bits(edit counts: [Int], plane: Int, bits: ByteLanes, weight: Int) {
   simd512.enable()
   for bit in 0..8 {
     set = masks.bitmask_x64(k => bits[k] & (u8(1) << bit) != 0)
@@ -71,15 +68,18 @@ simd fn count_bits(edit counts: [Int], plane: Int, bits: Block, weight: Int) {
 }
 
 // Counts a group's far bytes, and returns the bins of them all.
-inline fn sort_into_bins(edit counts: [Int], bytes: [u8]) -> [Block; 16] {
+inline fn sort_into_bins(edit counts: [Int], bytes: [u8]) -> [ByteLanes; 16] {
   require bytes.size == group
 
-  var bins = [zeros; 16]
+  var bins = [zero_bytes; 16]
   for i in 0..16 {
-    for k in 0..block { bins[i][k] = min(bytes[i * block + k] +% reach, far_bin) }
+    for k in 0..byte_lanes {
+      bins[i][k] = min(bytes[i * byte_lanes + k] +% reach, far_bin)
+    }
+
     var far = masks.bitmask_x64(k => bins[i][k] == far_bin)
     while far != 0 {
-      counts[bytes[i * block + masks.first_set_bit(far)]] += 1
+      counts[bytes[i * byte_lanes + masks.first_set_bit(far)]] += 1
       far = masks.clear_first_set_bit(far)
     }
   }
@@ -90,22 +90,24 @@ inline fn sort_into_bins(edit counts: [Int], bytes: [u8]) -> [Block; 16] {
 // Returns a count for each of the 256 values.
 pub simd fn count(bytes: [u8]) -> List<Int> {
   simd512.enable()
-  var counts = List.filled(256, 0), low = [[zeros; 4]; planes], high = [[zeros; 4]; planes]
-  var sixteens = [[zeros; 16]; planes]
+  var counts = List.filled(256, 0)
+  var low = [[zero_bytes; 4]; planes]
+  var high = [[zero_bytes; 4]; planes]
+  var sixteens = [[zero_bytes; 16]; planes]
   whole = bytes.size - bytes.size % group
   for first in 0..whole by 16 * group {
     groups = min((whole - first) / group, 16)
     for number in 0..groups {
       bins = sort_into_bins(edit counts, bytes[first..].chunk(number, group))
       for plane in 0..planes {
-        var table = zeros
-        for k in 0..block { table[k] = plane_bits[plane][k] }
+        var table = zero_bytes
+        for k in 0..byte_lanes { table[k] = plane_bits[plane][k] }
         sixteens[plane][number] = add_sixteen(edit low[plane], i => look_up(table, bins[i]))
       }
     }
 
     for plane in 0..planes {
-      for number in groups..16 { sixteens[plane][number] = zeros }
+      for number in groups..16 { sixteens[plane][number] = zero_bytes }
       count_bits(edit counts, plane, add_sixteen(edit high[plane], i => sixteens[plane][i]), 256)
     }
   }
