@@ -1,6 +1,7 @@
 // A playing grid to draw over the map.
 import masks
 import ./tables
+import ./tiling { sweep_rows }
 import ./vectors { Lanes, lanes, zeros }
 
 pub type Shape = square | hex
@@ -19,7 +20,7 @@ inline fn off_multiple(at: F64, period: F64) -> F64 {
 // A pixel's distance from the lines comes from two numbers for its column and two for its row, in
 // widths of a cell. With hexes, they're how far it is from the nearest center in the even rows of
 // hexes, and in the odd ones. With squares, both are how far it is from the nearest line.
-data RowOffsets { even: [F64; strip_rows], odd: [F64; strip_rows] }
+data RowOffsets { even: [F64; sweep_rows], odd: [F64; sweep_rows] }
 
 inline fn across(shape: Shape, x: F64) -> (F64, F64) {
   (off_multiple(if shape is :hex { x - 0.5 } else { x }, 1.0), off_multiple(x, 1.0))
@@ -57,10 +58,8 @@ inline fn line_distance(shape: Shape, dx: (F64, F64), dy: (F64, F64)) -> F64 {
   }
 }
 
-pub const strip_rows = 32
-
-// A grid's lines across 32 rows of a map. A cell is `cell` pixels wide, and a line tints the pixels
-// within `reach` of its middle.
+// A grid's lines across one sweep of a map. A cell is `cell` pixels wide, and a line tints the
+// pixels within `reach` of its middle.
 pub type Lines { shape: Shape, cell: F64, reach: F64, rows: RowOffsets }
 
 // In pixels. It's a thousandth of the map or a tenth of a cell, whichever is less, but at least 1.
@@ -68,8 +67,8 @@ fn Grid.line_width(self, size: Int) -> F64 { max(F64(size) / max(1000.0, 10.0 * 
 
 pub fn Grid.lines(self, size: Int, top: Int) -> Lines {
   cell = F64(size) / F64(@cells)
-  var rows = RowOffsets { even: [0.0; strip_rows], odd: [0.0; strip_rows] }
-  for i in 0..strip_rows {
+  var rows = RowOffsets { even: [0.0; sweep_rows], odd: [0.0; sweep_rows] }
+  for i in 0..sweep_rows {
     (rows.even[i], rows.odd[i]) = down(@shape, (F64(top + i) + 0.5) / cell)
   }
 

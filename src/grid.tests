@@ -2,8 +2,8 @@ import ./plain_picture
 
 fn Grid.cover(self, size: Int, column: Int, row: Int) -> F32 {
   var cover = F32(0)
-  @lines(size, row - row % strip_rows).each_crossing(column - column % lanes, (crossed, covers) => {
-    if crossed == row % strip_rows { cover = covers[column % lanes] }
+  @lines(size, row - row % sweep_rows).each_crossing(column - column % lanes, (crossed, covers) => {
+    if crossed == row % sweep_rows { cover = covers[column % lanes] }
   })
 
   cover
@@ -20,7 +20,7 @@ test "the lines cover exactly what the plain version's do" (
   top: u16,
 ) {
   grid = Grid { shape, cells }
-  var found = [zeros; strip_rows]
+  var found = [zeros; sweep_rows]
   grid.lines(size, top).each_crossing(left, (row, covers) => { found[row] = covers })
   for row, covers in found {
     for k, cover in covers {

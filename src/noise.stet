@@ -12,6 +12,7 @@ import ./plain_heights
 import ./plain_island
 import ./proofs/floats { is_minus_zero, whole_part }
 import ./tables
+import ./tiling { tile_rows }
 import ./vectors { Lanes, lanes, larger, smaller, zeros }
 
 // Coordinates are F32s, which can't place a point inside the cells of any finer octave.
@@ -58,7 +59,6 @@ pub fn octaves(seed: u64, count: OctaveCount, frequency: F32, gain: F32) -> List
   layers
 }
 
-pub const tile_rows = 17
 pub type RowCount = Int where 1 <= it <= tile_rows
 
 // A number for each row of a tile, padded to whole vectors.

@@ -1,4 +1,4 @@
-// Paints an island's map. It goes along a strip of 32 rows, 16 columns at a time, so the heights
+// Paints an island's map. Each sweep goes from west to east, 16 columns at a time, so the heights
 // that it keeps fit in the processor's nearest cache.
 part proofs/border
 
@@ -6,11 +6,12 @@ import masks
 import cpu/simd
 import cpu/simd512
 import ./cells
-import ./grid { Grid, Lines, strip_rows }
+import ./grid { Grid, Lines }
 import ./labels
 import ./palette { Color, Pixel }
 import ./sea { Sea, SeaLevel }
 import ./terrain { Block, Island, MapSize, is_border, is_sea_floor, sea_block, sea_floor }
+import ./tiling { sweep_rows }
 import ./vectors { Lanes, lanes, larger, smaller, zeros }
 
 pub data Picture {
@@ -121,16 +122,16 @@ inline fn Ground.shade(self, size: MapSize, sea: Sea) -> Pixels {
   pixels
 }
 
-// The colors of 16 columns of a strip. Their Block has a row more above and below, for the slopes.
-type Colors = [Pixels; strip_rows]
+// The colors of 16 columns of a sweep. A row's heights are in the next row of their Block.
+type Colors = [Pixels; sweep_rows]
 
-type StripRows = Int where 1 <= it <= strip_rows
+type SweepRows = Int where 1 <= it <= sweep_rows
 
 simd fn shade_block(
   west: Block,
   block: Block,
   east: Block,
-  rows: StripRows,
+  rows: SweepRows,
   size: MapSize,
   sea: Sea,
   edit colors: Colors,
@@ -181,68 +182,69 @@ inline fn under_lines(pixels: Pixels, heights: Lanes, covers: Lanes, sea: Sea) -
 }
 
 simd fn draw_grid(lines: Lines, left: Int, block: Block, sea: Sea, edit colors: Colors) {
-  claim every row in 0..strip_rows { keeps_sea((old colors)[row], block[row + 1], colors[row]) }
+  claim every row in 0..sweep_rows { keeps_sea((old colors)[row], block[row + 1], colors[row]) }
 
   simd512.enable()
   lines.each_crossing(left, (row, covers) => {
     // No row is inked twice.
-    invariant every later in row..strip_rows { colors[later] == (old colors)[later] }
+    invariant every later in row..sweep_rows { colors[later] == (old colors)[later] }
 
     // So the open sea shows through each row, inked or not.
-    invariant every i in 0..strip_rows { keeps_sea((old colors)[i], block[i + 1], colors[i]) }
+    invariant every i in 0..sweep_rows { keeps_sea((old colors)[i], block[i + 1], colors[i]) }
 
     colors[row] = under_lines(colors[row], block[row + 1], covers, sea)
   })
 }
 
 // Writes three bytes for each of the first `count` pixels, from `at` on.
-inline fn store_pixels(pixels: Pixels, count: Int, at: Size, edit strip: [u8]) {
+inline fn store_pixels(pixels: Pixels, count: Int, at: Size, edit out: [u8]) {
   proved require 1 <= count <= lanes
-  claim strip.size == old strip.size and at + 3 * count <= strip.size
-  claim every i in 0..3 * count { strip[at + i] == u8.wrap(pixels[i / 3] >> (8 * (i % 3))) }
-  claim every i in 0..strip.size { at <= i < at + 3 * count or strip[i] == (old strip)[i] }
+  claim out.size == old out.size and at + 3 * count <= out.size
+  claim every i in 0..3 * count { out[at + i] == u8.wrap(pixels[i / 3] >> (8 * (i % 3))) }
+  claim every i in 0..out.size { at <= i < at + 3 * count or out[i] == (old out)[i] }
 
   if count == lanes {
     var bytes = [u8(0); 4 * lanes], packed = [u8(0); 4 * lanes]
     for k in 0..4 * lanes { bytes[k] = u8.wrap(pixels[k / 4] >> (8 * (k % 4))) }
     for k in 0..4 * lanes { packed[k] = bytes[(k / 3 * 4 + k % 3) % (4 * lanes)] }
-    edit out = strip[at..at + 3 * lanes]
-    for k in 0..3 * lanes { out[k] = packed[k] }
+    edit place = out[at..at + 3 * lanes]
+    for k in 0..3 * lanes { place[k] = packed[k] }
   } else {
-    for k in 0..3 * count { strip[at + k] = u8.wrap(pixels[k / 3] >> (8 * (k % 3))) }
+    for k in 0..3 * count { out[at + k] = u8.wrap(pixels[k / 3] >> (8 * (k % 3))) }
   }
 }
 
 // Writes each pixel of `colors` that's on the map, and leaves those to the west as they were.
-simd fn store_block(
+simd fn store_colors(
   colors: Colors,
-  rows: StripRows,
+  rows: SweepRows,
   left: Size,
   size: MapSize,
   stride: Size,
-  edit strip: [u8],
+  edit out: [u8],
 ) {
   require left < size
   proved require stride >= 3 * size
   spec count = min(lanes, size - left)
   claim every row in 0..rows {
-    is_stored(old strip, strip, row * stride, left, colors[row], count)
+    is_stored(old out, out, row * stride, left, colors[row], count)
   }
 
   simd512.enable()
   for row in 0..rows {
-    invariant every i in row * stride..strip.size { strip[i] == (old strip)[i] }
+    invariant every i in row * stride..out.size { out[i] == (old out)[i] }
 
-    store_pixels(colors[row], min(lanes, size - left), row * stride + 3 * left, edit strip)
+    store_pixels(colors[row], min(lanes, size - left), row * stride + 3 * left, edit out)
   }
 }
 
-const sea_colors: Colors = [[palette.open_sea.pixel(); lanes]; strip_rows]
+const sea_colors: Colors = [[palette.open_sea.pixel(); lanes]; sweep_rows]
 
-fn Picture.paint_strip(self, top: Int, rows: StripRows, stride: Size, edit out: [u8]) {
+fn Picture.paint_sweep(self, top: Int, rows: SweepRows, stride: Size, edit out: [u8]) {
   proved require stride >= 3 * @size
   claim every row in 0..rows { @shows_open_border(out, row * stride, top + row, @size) }
 
+  // The strip has a row more above and below, for the slopes.
   strip = @island.strip(@size, top - 1, rows + 2)
   lines = @grid.map(grid => grid.lines(@size, top))
   sea = Sea(@sea_level)
@@ -270,7 +272,7 @@ fn Picture.paint_strip(self, top: Int, rows: StripRows, stride: Size, edit out: 
     if lines is some(drawn) { draw_grid(drawn, left, blocks[here], sea, edit colors) }
     prove every row in 0..rows { @has_sea_colors(colors[row], left, top + row) }
     spec before = out
-    store_block(colors, rows, left, @size, stride, edit out)
+    store_colors(colors, rows, left, @size, stride, edit out)
     prove every row in 0..rows {
       @shows_open_border(out, row * stride, top + row, min(left + lanes, @size))
     } by {
@@ -287,10 +289,10 @@ pub fn Picture.paint_into(self, top: Int, bottom: Int, stride: Size, edit out: [
   // Each pixel of the border shows open sea, under the grid if there is one.
   claim every row in 0..bottom - top { @shows_open_border(out, row * stride, top + row, @size) }
 
-  for number in 0..(bottom - top).ceil_div(strip_rows) {
-    done = number * strip_rows
-    rows = min(strip_rows, bottom - top - done)
-    @paint_strip(top + done, rows, stride, edit out[done * stride..])
+  for number in 0..(bottom - top).ceil_div(sweep_rows) {
+    done = number * sweep_rows
+    rows = min(sweep_rows, bottom - top - done)
+    @paint_sweep(top + done, rows, stride, edit out[done * stride..])
     prove every row in 0..done + rows { @shows_open_border(out, row * stride, top + row, @size) }
   }
 

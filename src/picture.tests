@@ -16,7 +16,7 @@ test "slopes that face the northwest are lit, and those that face away are in sh
 
 // The color of ground at a height of 0.3, between neighbors of these heights.
 fn color_between(west: F32, east: F32, north: F32, south: F32) -> Color {
-  var block = [[F32(0.3); lanes]; strip_rows + 2], colors = [[Pixel(0); lanes]; strip_rows]
+  var block = [[F32(0.3); lanes]; tiling.strip_rows], colors = [[Pixel(0); lanes]; sweep_rows]
   (block[1][0], block[1][2], block[0][1], block[2][1]) = (west, east, north, south)
   shade_block(block, block, block, 1, 3, Sea(0), edit colors)
   Color.of(colors[0][1])

@@ -8,12 +8,11 @@ import fnv
 import masks
 import splitmix
 import cpu/simd512
-import ./noise {
-  ByRow, Field, Layers, OctaveCount, Outline, RowCount, Tile, is_on_map, map_edge, tile_rows,
-}
+import ./noise { ByRow, Field, Layers, OctaveCount, Outline, RowCount, Tile, is_on_map, map_edge }
 import ./plain_heights
 import ./plain_island
 import ./proofs/floats { is_minus_zero }
+import ./tiling { strip_rows, tile_rows }
 import ./vectors { Lanes, lanes, larger, smaller, zeros }
 import ./wishes { Region, Wishes }
 
@@ -526,21 +525,21 @@ simd fn Island.find_open_sea(
 }
 
 // The heights of 16 columns, in two tiles.
-pub type Block = [Lanes; 2 * tile_rows]
+pub type Block = [Lanes; strip_rows]
 
-pub const sea_block: Block = [[sea_floor; lanes]; 2 * tile_rows]
+pub const sea_block: Block = [[sea_floor; lanes]; strip_rows]
 
 // Whether a block is at the sea floor throughout its first `rows` rows.
 pub spec fn is_sea_floor(block: Block, rows: Int) -> Bool {
-  every row in 0..min(rows, 2 * tile_rows), k in 0..lanes { block[row][k] == sea_floor }
+  every row in 0..min(rows, strip_rows), k in 0..lanes { block[row][k] == sea_floor }
 }
 
-// Up to 34 rows of a map, from `top` on, in blocks from west to east.
+// The heights of some rows of a map, from `top` on, in blocks from west to east.
 pub type Strip {
   island: read Island,
   pub readonly size: MapSize,
   pub readonly top: Corner,
-  pub readonly rows: Int where 1 <= it <= 2 * tile_rows,
+  pub readonly rows: Int where 1 <= it <= strip_rows,
   outlines: Outlines,
   is_open: List<[Bool; 2]>,
 }
@@ -620,8 +619,8 @@ pub simd fn Strip.find_heights(self, number: Int, edit block: Block) {
 // Returns the heights of the rows top..bottom, each from west to east, for the tests and src/exact.
 pub fn Island.heights(self, size: MapSize, top: Corner, bottom: Corner) -> List<List<F32>> {
   var heights = List.filled(bottom - top, List<F32>()), block = sea_block
-  for first in top..bottom by 2 * tile_rows {
-    rows = min(2 * tile_rows, bottom - first)
+  for first in top..bottom by strip_rows {
+    rows = min(strip_rows, bottom - first)
     strip = @strip(size, first, rows)
     for left in 0..size by lanes {
       strip.find_heights(left / lanes, edit block)

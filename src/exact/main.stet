@@ -4,17 +4,16 @@ import parallel
 import random
 import /src/grid { Grid, Shape }
 import /src/key
-import /src/noise { OctaveCount, tile_rows }
+import /src/noise { OctaveCount }
 import /src/picture { Picture }
 import /src/plain_heights
 import /src/plain_key
 import /src/plain_picture
 import /src/sea { SeaLevel }
 import /src/terrain { Island, MapSize, sea_block }
+import /src/tiling { strip_rows }
 import /src/vectors { lanes }
 import /src/wishes { Coast, Peaks, Wishes }
-
-const block_rows = 2 * tile_rows
 
 fn has_plain_heights(map: Picture, top: Int, bottom: Int) -> Bool {
   for i, heights in map.island.heights(map.size, top, bottom) {
@@ -53,8 +52,8 @@ fn sample_strip(number: Int) -> Sample {
   island = Island("isle {number}", 1 + rng.below(20), wished)
   most = 1 << (9 + number % 16)
   size = if rng.below(4) == 0 { most } else { most - rng.below(most / 2) }
-  (top, blocks) = (rng.below(size - block_rows + 1), size.ceil_div(lanes))
-  strip = island.strip(size, top, block_rows)
+  (top, blocks) = (rng.below(size - strip_rows + 1), size.ceil_div(lanes))
+  strip = island.strip(size, top, strip_rows)
   var chosen = List.filled_by(20, _ => rng.below(blocks))
   for at in 1..blocks {
     if strip.is_open_sea(at - 1) != strip.is_open_sea(at) { chosen.extend([at - 1, at]) }
@@ -64,7 +63,7 @@ fn sample_strip(number: Int) -> Sample {
     strip.find_heights(at, edit block)
     sample.skipped += Int(strip.is_open_sea(at))
     sample.with_land += Int(block.any(row => row.any(height => height > 0.0)))
-    for row in 0..block_rows {
+    for row in 0..strip_rows {
       for k in 0..min(lanes, size - at * lanes) {
         expected = plain_heights.height(island, size, at * lanes + k, top + row)
         sample.wrong += Int(block[row][k].bits() != expected.bits())
