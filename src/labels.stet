@@ -50,7 +50,7 @@ fn cover(past: F64) -> F32 { F32((past + 0.5).clamp(0.0, 1.0)) }
 
 // `distance` is in units, from the pen's path.
 fn inked(ground: Color, distance: F64, scale: F64) -> Color {
-  inks = if ground.blue > ground.red { water_inks } else { land_inks }
+  inks = if ground.shows_water() { water_inks } else { land_inks }
   rimmed = palette.mix(ground.pixel(), inks.rim.pixel(), cover((rim_reach - distance) * scale))
   Color.of(palette.mix(rimmed, inks.ink.pixel(), cover((ink_reach - distance) * scale)))
 }

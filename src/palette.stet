@@ -18,6 +18,12 @@ pub fn Color.of(pixel: Pixel) -> Color {
   Color { red: u8.wrap(pixel), green: u8.wrap(pixel >> 8), blue: u8.wrap(pixel >> 16) }
 }
 
+// Whether a painted pixel is water, for code that no longer has its height. This is safe because
+// each color of water below has far more blue than red, and none of land has more. Shading scales
+// both alike, and each ink leans the way that its ground does. palette.tests and picture.tests
+// check that for every depth and height.
+pub inline fn Color.shows_water(self) -> Bool { @blue > @red }
+
 // Returns the pixel whose channels are `f(shift)`, rounded.
 inline fn pixel_by(f: fn(Shift) -> F32) -> Pixel {
   rounded(f(0)) | (rounded(f(8)) << 8) | (rounded(f(16)) << 16)
