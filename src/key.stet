@@ -3,6 +3,7 @@ import ./bodies { Body }
 import ./cells { Name, NamedGrid }
 import ./grid { Grid }
 import ./sea { Sea, SeaLevel, feet, is_above }
+import ./strips
 import ./terrain { Island, MapSize }
 
 // The key describes the map of this size, whatever size is drawn.
@@ -175,5 +176,5 @@ fn text_of(grid: NamedGrid, size: MapSize, heights: [F32], level: SeaLevel) -> T
 }
 
 pub fn text(island: Island, grid: NamedGrid, size: MapSize, level: SeaLevel) -> Text {
-  text_of(grid, size, island.heights(size, 0, size).join([]), level)
+  text_of(grid, size, strips.heights_of(island, size, 0, size).join([]), level)
 }

@@ -10,7 +10,8 @@ import ./grid { Grid, Lines }
 import ./labels
 import ./palette { Color, Pixel }
 import ./sea { Sea, SeaLevel }
-import ./terrain { Block, Island, MapSize, is_border, is_sea_floor, sea_block, sea_floor }
+import ./strips { Block, Strip, is_sea_floor, sea_block }
+import ./terrain { Island, MapSize, is_border, sea_floor }
 import ./tiling { sweep_rows }
 import ./vectors { Lanes, lanes, larger, smaller, zeros }
 
@@ -245,7 +246,7 @@ fn Picture.paint_sweep(self, top: Int, rows: SweepRows, stride: Size, edit out: 
   claim every row in 0..rows { @shows_open_border(out, row * stride, top + row, @size) }
 
   // The strip has a row more above and below, for the slopes.
-  strip = @island.strip(@size, top - 1, rows + 2)
+  strip = Strip(@island, @size, top - 1, rows + 2)
   lines = @grid.map(grid => grid.lines(@size, top))
   sea = Sea(@sea_level)
 

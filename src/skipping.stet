@@ -57,9 +57,9 @@ const survey_margin: F32 = 0.001
 inline fn is_surely_deep(most_inland: F32) -> Bool { most_inland + survey_margin < sea_floor }
 
 // The outlines of an island's rolling noise, for the tiles of a map of one size.
-data Outlines { drift_x: Outline, drift_y: Outline, land: Outline }
+pub type Outlines { drift_x: Outline, drift_y: Outline, land: Outline }
 
-fn Island.outlines(self, size: MapSize) -> Outlines {
+pub fn Island.outlines(self, size: MapSize) -> Outlines {
   pixel = 2.0 / F32(size - 1)
   (width, height) = (F32(lanes) * pixel, F32(tile_rows) * pixel)
   Outlines {
@@ -71,7 +71,7 @@ fn Island.outlines(self, size: MapSize) -> Outlines {
 
 // Whether the noise at pixel (k, row) of the tile at (left, top) is within the limits that the
 // outlines give for that tile. That it always is, is only tested.
-spec fn Island.keeps_to_outlines(
+pub spec fn Island.keeps_to_outlines(
   self,
   outlines: Outlines,
   size: MapSize,
@@ -135,7 +135,7 @@ inline fn Island.survey_tiles(
 
 // Says which tiles are sure to be open sea throughout, in two rows of them from `top` on. That's
 // about a third of the map, whose heights then needn't be worked out.
-simd fn Island.find_open_sea(
+pub simd fn Island.find_open_sea(
   self,
   outlines: Outlines,
   size: MapSize,

@@ -1,11 +1,14 @@
 import crc
 import sim
 import ./plain_heights
+import ./strips
 import ./wishes { Coast, Peaks }
 
 type SmallSize = Int where 2 <= it <= 40
 
-fn Island.all_heights(self, size: MapSize) -> List<List<F32>> { @heights(size, 0, size) }
+fn Island.all_heights(self, size: MapSize) -> List<List<F32>> {
+  strips.heights_of(self, size, 0, size)
+}
 
 test "heights are exactly the plain version's" (
   seed: Text,
@@ -45,12 +48,6 @@ test "the finest octaves of each coast are within an Octave's limits" (seed: Tex
   for coast in Coast.all {
     expect Island(seed, 20, Wishes { coast }).land.octaves.size == 20
   }
-}
-
-test "over a quarter of an ordinary map is known to be open sea" {
-  island = Island("skull", 8)
-  tiles = List.filled_by(10, i => island.strip(2000, 85 + 200 * i, strip_rows).is_open).flatten()
-  expect 4 * tiles.count(is_open => is_open[0]) > tiles.size
 }
 
 // A map of 2n - 1 pixels has a pixel at each place that a map of n does.

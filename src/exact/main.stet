@@ -10,13 +10,14 @@ import /src/plain_heights
 import /src/plain_key
 import /src/plain_picture
 import /src/sea { SeaLevel }
-import /src/terrain { Island, MapSize, sea_block }
+import /src/strips { Strip, sea_block }
+import /src/terrain { Island, MapSize }
 import /src/tiling { strip_rows }
 import /src/vectors { lanes }
 import /src/wishes { Coast, Peaks, Wishes }
 
 fn has_plain_heights(map: Picture, top: Int, bottom: Int) -> Bool {
-  for i, heights in map.island.heights(map.size, top, bottom) {
+  for i, heights in strips.heights_of(map.island, map.size, top, bottom) {
     for column in 0..map.size {
       expected = plain_heights.height(map.island, map.size, column, top + i)
       if heights[column].bits() != expected.bits() { return false }
@@ -53,7 +54,7 @@ fn sample_strip(number: Int) -> Sample {
   most = 1 << (9 + number % 16)
   size = if rng.below(4) == 0 { most } else { most - rng.below(most / 2) }
   (top, blocks) = (rng.below(size - strip_rows + 1), size.ceil_div(lanes))
-  strip = island.strip(size, top, strip_rows)
+  strip = Strip(island, size, top, strip_rows)
   var chosen = List.filled_by(20, _ => rng.below(blocks))
   for at in 1..blocks {
     if strip.is_open_sea(at - 1) != strip.is_open_sea(at) { chosen.extend([at - 1, at]) }

@@ -39,7 +39,7 @@ spec fn Island.tile_most(self, outlines: Outlines, size: MapSize, left: Int, top
 }
 
 // Whether each tile that's marked as open is one whose limits allow for nothing else.
-spec fn Island.is_survey(
+pub spec fn Island.is_survey(
   self,
   outlines: Outlines,
   size: MapSize,
@@ -234,7 +234,7 @@ proof fn deep_limits_are_open_sea(island: Island, limits: Limits, x: F32, y: F32
   sea_floor_stays(x, y)
 }
 
-proof fn skipped_pixel_is_open_sea(
+pub proof fn skipped_pixel_is_open_sea(
   island: Island,
   outlines: Outlines,
   size: MapSize,
@@ -257,22 +257,5 @@ proof fn skipped_pixel_is_open_sea(
   positions_rise(top + row, top + tile_rows, size)
   if is_surely_deep(island.most_inland(limits)) and island.keeps_to(limits, x, y) {
     deep_limits_are_open_sea(island, limits, x, y)
-  }
-}
-
-proof fn skipping_is_right(strip: Strip, number: Int, half: Int) {
-  require 0 <= half < 2
-  claim if strip.skips(number)[half] {
-    every row in 0..tile_rows, k in 0..lanes { strip.is_right(number, half, row, k, sea_floor) }
-  }
-
-  (left, top) = (number * lanes, strip.top + half * tile_rows)
-  if strip.skips(number)[half] {
-    prove every row in 0..tile_rows, k in 0..lanes {
-      strip.is_right(number, half, row, k, sea_floor)
-    } by {
-      skipped_pixel_is_open_sea(strip.island, strip.outlines, strip.size, left, top, k, row)
-      border_is_open_sea(strip.island, strip.size, left + k, top + row)
-    }
   }
 }
