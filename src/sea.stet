@@ -8,7 +8,7 @@ pub type SeaLevel = Int where -9000 <= it <= 9000
 
 // A height in feet, rounded up. An F64 holds the product exactly.
 pub fn feet(height: F32) -> Int {
-  (10_000.0 * F64(height)).ceil().to_int() else panic("a height is near 1 at most")
+  (10_000.0 * F64(height)).ceil().to_int() else panic("a height is a small, finite number")
 }
 
 // `surface` is the greatest height that's under water, so land is told by one comparison.

@@ -1,5 +1,6 @@
-// An island's heights. The map runs from -1 in the west and north to 1 in the east and south,
-// whatever its size in pixels. Sea level is 0, and the highest peaks are near 1.
+// An island's shape, and its heights for a tile of points. The map runs from -1 in the west and
+// north to 1 in the east and south, whatever its size in pixels. A height of 0 is the usual sea
+// level, and 1 is 10,000 feet. That's no limit: towering peaks can pass 1.4.
 //
 // A change to any number or sum here changes the islands that people's seeds bring back.
 part skipping, proofs/point_height, proofs/open_sea
