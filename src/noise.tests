@@ -68,25 +68,11 @@ fn only_lane(lane: Int) -> Lanes { tables.filled_by(k => F32(Int(k == lane))) }
 fn term(part: Int, dx: F32, dy: F32) -> F32 { blend_corners(dx, dy, single_parts, part) }
 
 // The worst gradients give every term the same sign. A cell is the same in each of its quarters.
-test "no gradients make noise higher or more curved than an outline allows for" {
-  var most = F32(0)
+test "no gradients make noise higher than an outline allows for" {
   for i in 0..26 * 26 {
     (x, y) = (F32(i % 26) / 50.0, F32(i / 26) / 50.0)
     expect List.filled_by(8, part => term(part, x, y).abs()).sum() <= 1.0
-    for turn in 0..12 {
-      angle = F32(15 * turn).to_radians()
-      (dx, dy) = (0.01 * angle.cos(), 0.01 * angle.sin())
-      bends = List.filled_by(
-        8,
-        part => (
-          term(part, x - dx, y - dy) - 2.0 * term(part, x, y) + term(part, x + dx, y + dy)
-        ).abs(),
-      )
-      most = max(most, bends.sum() / 0.0001)
-    }
   }
-
-  expect 12.4 < most < 0.98 * max_curvature
 }
 
 // The most that any gradients can bend the noise at a point, along the direction (east, south).
@@ -106,7 +92,7 @@ fn worst_curvature(x: F32, y: F32, east: F32, south: F32) -> F32 {
 // degree 6 in x and in y, and a wave in twice the direction's angle. Among the Chebyshev points of
 // m steps, a polynomial of degree n reaches at least cos(90 n / m degrees) of its peak (Ehlich and
 // Zeller), and a wave that's sampled every 15 degrees reaches cos(7.5 degrees) of its own.
-test "the bound on curvature holds between the samples too" {
+test "no gradients make noise more curved than an outline allows for" {
   points = List.filled_by(51, i => 0.5 - 0.5 * (1.8 * F32(i)).to_radians().cos())
   var most = F32(0)
   for turn in 0..24 {
