@@ -2,29 +2,16 @@
 # Draws README.md's map with the built program, and reads it with Python's zlib.
 import hashlib
 import os
-import struct
 import subprocess
 import time
-import zlib
+
+import png_file
 
 SIZE = 2000
 OPEN_SEA = bytes([0x1B, 0x45, 0x6E])
 
 # If this changes, so has the map that a game master's seed brings back.
 PIXELS_SHA256 = "9c91bf99628b05d8b7ce091fe3df8ab7b181f5326d8c60754255af595e93857c"
-
-
-def read_stream(file):
-    assert file[:8] == b"\x89PNG\r\n\x1a\n"
-    assert file[12:29] == b"IHDR" + struct.pack(">IIBBBBB", SIZE, SIZE, 8, 2, 0, 0, 0)
-    at, stream = 8, b""
-    while at < len(file):
-        end = at + 8 + int.from_bytes(file[at : at + 4], "big")
-        assert zlib.crc32(file[at + 4 : end]) == int.from_bytes(file[end : end + 4], "big")
-        if file[at + 4 : at + 8] == b"IDAT":
-            stream += file[at + 8 : end]
-        at = end + 4
-    return zlib.decompress(stream)
 
 
 def paeth(left, above, corner):
@@ -57,7 +44,7 @@ print(f"drawn in {seconds:.2f} s")
 assert seconds < 10
 
 with open("map.png", "rb") as file:
-    rows = list(unfilter(read_stream(file.read())))
+    rows = list(unfilter(b"".join(png_file.inflate(file.read(), SIZE))))
 
 margin = SIZE // 100
 assert all(row == OPEN_SEA * SIZE for row in rows[:margin] + rows[-margin:])
