@@ -1,0 +1,1 @@
+cell,terrain,land,summit,water,isle

@@ -1,0 +1,5 @@
+#!/bin/sh
+# The built program prints its help.
+set -eu
+
+"$PROGRAM" --help | grep -q usage
