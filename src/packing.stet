@@ -2,7 +2,7 @@
 import cpu/simd512
 import ./huffman { Code }
 import ./runs { Run }
-import ./vectors { ByteLanes, byte_lanes, zero_bytes }
+import ./vectors { ByteLanes, byte_lanes }
 
 // Where the next bits go: after `count` bits of the byte at `at`, which are `bits`.
 pub data Cursor { at: Size, bits: u64 = 0, count: Int where 0 <= it < 8 = 0 }
@@ -35,9 +35,9 @@ fn CodeTables.new(codes: [Code]) -> CodeTables {
 }
 
 inline fn look_up(table: [u8; 256], literals: ByteLanes) -> ByteLanes {
-  var found = zero_bytes
+  var found = [u8(0); byte_lanes]
   for first in 0..256 by byte_lanes {
-    var quarter = zero_bytes
+    var quarter = [u8(0); byte_lanes]
     for k in 0..byte_lanes { quarter[k] = table[first + k] }
     for k in 0..byte_lanes {
       entry = quarter[literals[k] % byte_lanes]
@@ -66,7 +66,7 @@ inline fn Batch.set_literals(edit self, tables: CodeTables, tokens: [u8]) {
   require tokens.size == batch_size
 
   for at in 0..batch_size by byte_lanes {
-    var literals = zero_bytes
+    var literals = [u8(0); byte_lanes]
     for k in 0..byte_lanes { literals[k] = tokens[at + k] }
     (low, high) = (look_up(tables.low, literals), look_up(tables.high, literals))
     length = look_up(tables.length, literals)

@@ -6,7 +6,7 @@ import parallel
 import cpu/simd512
 import ./adler { Adler }
 import ./deflate
-import ./vectors { byte_lanes, zero_bytes }
+import ./vectors { byte_lanes }
 
 // This doesn't depend on the machine, so neither do the file's bytes.
 const band_rows = 32
@@ -55,7 +55,7 @@ simd fn subtract_paeth(above: [u8], edit row: [u8]) {
   var end = row.size
   while end >= byte_lanes + 3 {
     at = end - byte_lanes
-    var rest = zero_bytes
+    var rest = [u8(0); byte_lanes]
     for k in 0..byte_lanes {
       rest[k] = row[at + k] -% paeth(row[at + k - 3], above[at + k], above[at + k - 3])
     }

@@ -2,7 +2,7 @@
 import masks
 import cpu/simd512
 import ./tables
-import ./vectors { byte_lanes, zero_bytes }
+import ./vectors { byte_lanes }
 
 const min_run = 4  // A run of three may be sent too, but its literals are usually shorter.
 const max_run = 258
@@ -36,7 +36,7 @@ inline fn Squeeze.keep(edit self, edit bytes: [u8], end: Size) {
   count = end - @taken
   if count <= byte_lanes and @kept + byte_lanes <= @taken and @taken + byte_lanes <= bytes.size {
     // Copying too much is quicker, and spoils only what has been taken already.
-    var moved = zero_bytes
+    var moved = [u8(0); byte_lanes]
     for k in 0..byte_lanes { moved[k] = bytes[@taken + k] }
     for k in 0..byte_lanes { bytes[@kept + k] = moved[k] }
   } else {

@@ -6,7 +6,9 @@
 import masks
 import cpu/simd512
 import ./tables
-import ./vectors { ByteLanes, byte_lanes, zero_bytes }
+import ./vectors { ByteLanes, byte_lanes }
+
+const zero_bytes: ByteLanes = [0; byte_lanes]
 
 // A byte's bin is its value plus `reach`. The last bin stands for all those that are further out.
 const reach: u8 = 31

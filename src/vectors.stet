@@ -8,7 +8,6 @@ pub const zeros: Lanes = [0.0; lanes]
 // A vector of bytes has four times as many lanes.
 pub const byte_lanes = 64
 pub type ByteLanes = [u8; byte_lanes]
-pub const zero_bytes: ByteLanes = [0; byte_lanes]
 
 // Unlike `min` and `max`, these are one instruction each, as they don't look out for NaN or -0.
 pub inline fn smaller(a: F32, b: F32) -> F32 {
